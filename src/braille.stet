@@ -1,0 +1,142 @@
+// Reads a character-to-braille table, and turns print into braille cells with it.
+import unicode
+import ./source { Mistake }
+
+// The raised dots of a six-dot cell. Dot n is bit n - 1, as in Unicode's braille patterns.
+pub type Cell = u8 where it < 64
+
+pub const blank: Cell = 0
+
+// Every table has these, since the pages' own words, keys and numbers are made of them.
+pub const letters = "abcdefghijklmnopqrstuvwxyz"
+const digits = "0123456789"
+
+// Cells that say how to read the ones after them. `letter` ends a number.
+type Sign = capital | number | letter
+
+pub type Table { characters: Map<Char, List<Cell>>, signs: Map<Sign, List<Cell>> }
+
+// Reads a line such as `b 12`, `$ 4-234`, `b ⠃` or `number 3456` for each entry.
+pub fn Table.parse(text: Str) -> Table {
+  var table = Table { characters: Map(), signs: Map() }
+  for line in source.lines(text) { table.add_entry(line) }
+  table.check_alphabet()
+  table
+}
+
+fn Table.add_entry(edit self, line: source.Line) {
+  (name, some(dots)) =
+    line.text.cut(' ') else fail line.mistake("expected a character and its dots, such as: b 12")
+  cells = parse_cells(dots)
+    else fail line.mistake("expected dots from 1 to 6, such as 4-234, or six-dot braille")
+
+  if Sign.from_name(name) is some(sign) {
+    if @signs.has(sign) { fail line.mistake("the {name} sign is given twice") }
+    @signs[sign] = cells
+    return
+  }
+
+  [character] = name.char_list()
+    else fail line.mistake("{name} isn't one character, or capital, number or letter")
+  if @characters.has(character) { fail line.mistake("{name} is given twice") }
+  @characters[character] = cells
+}
+
+fn parse_cells(text: Str) -> List<Cell>? {
+  patterns = text.char_list()
+  if patterns.all(pattern => 0x2800 < Int(pattern) < 0x2840) {
+    return patterns.map(pattern => Cell(Int(pattern) - 0x2800))
+  }
+
+  var cells = List<Cell>()
+  for dots in text.split('-') { cells.push(try parse_cell(dots)) }
+  cells
+}
+
+fn parse_cell(dots: Str) -> Cell? {
+  var cell = 0
+  for dot in dots.bytes {
+    if dot is not '1'..='6' { return none }
+    bit = 1 << (dot - '1')
+    if (cell & bit) != 0 { return none }
+    cell |= bit
+  }
+
+  if cell == 0 { none } else { Cell.of(cell) }
+}
+
+// Refuses a table with which two keys or two numbers could feel the same.
+fn Table.check_alphabet(self) {
+  missing = @missing_from(letters + digits)
+  if not missing.is_empty() {
+    fail Mistake { message: "a to z and 0 to 9 are needed, but it lacks {describe(missing)}" }
+  }
+
+  for letter in letters.chars {
+    if @only_cell(letter) is none { fail Mistake { message: "{letter} has to be one cell" } }
+  }
+
+  if @signs.has(:number) and not @signs.has(:letter) {
+    fail Mistake { message: "a number sign needs a letter sign too, to tell 4a from 41" }
+  }
+
+  var meanings = Map<List<Cell>, Char>()
+  for character in (letters + digits).char_list() {
+    cells = @translate("{character}")
+    if meanings.get(cells) is some(other) {
+      fail Mistake { message: "{other} and {character} would feel the same" }
+    }
+
+    meanings[cells] = character
+  }
+}
+
+// Returns a character's cell, if the table gives it exactly one.
+pub fn Table.only_cell(self, character: Char) -> Cell? {
+  [cell] = try @characters.get(character) else return none
+  cell
+}
+
+// A capital that the table doesn't list is its small letter, after the capital sign if there is
+// one.
+fn Table.cells_of(self, character: Char) -> List<Cell>? {
+  if character == ' ' { return [blank] }
+  if @characters.get(character) is some(cells) { return cells }
+  small = try @characters.get(unicode.lower_char(character))
+  @sign(:capital) + small
+}
+
+fn Table.sign(self, sign: Sign) -> List<Cell> { @signs.get(sign) else [] }
+
+// Returns each character of the text that has no braille, once.
+pub fn Table.missing_from(self, text: Str) -> List<Char> {
+  Set.of(text.char_list()).keys().filter(character => @cells_of(character) is none)
+}
+
+// Names characters by their codes too, since a missing one is often invisible.
+pub fn describe(characters: [Char]) -> Text {
+  characters.map(character => "{character} (U+{Int(character).hex(4).upper_ascii()})").join(", ")
+}
+
+// Callers have to refuse text with missing characters first, so that none is ever skipped.
+pub fn Table.translate(self, text: Str) -> List<Cell> {
+  var output = List<Cell>(), in_number = false
+  for character in text.chars {
+    cells = @cells_of(character) else panic("the text was checked against the table")
+    if character is '0'..='9' {
+      if not in_number { output.extend(@sign(:number)) }
+      in_number = true
+    } else if character is not ',' | '.' {
+      if in_number and @starts_like_a_digit(cells) { output.extend(@sign(:letter)) }
+      in_number = false
+    }
+
+    output.extend(cells)
+  }
+
+  output
+}
+
+fn Table.starts_like_a_digit(self, cells: [Cell]) -> Bool {
+  digits.char_list().any(digit => @characters.get(digit) is some(own) and own[0] == cells[0])
+}

@@ -1,0 +1,68 @@
+import ./samples { english, english_text, shown }
+
+fn in_english(text: Str) -> Text { shown(english().translate(text)) }
+
+fn refusal(text: Str) -> Text {
+  _ = Table.parse(text) catch mistake { return "{mistake.line_number else 0}: {mistake.message}" }
+  "accepted"
+}
+
+test "letters, capitals and signs of several cells" {
+  expect in_english("Pay me") == "⠠⠏⠁⠽ ⠍⠑"
+  expect in_english("§ (b)") == "⠘⠎ ⠐⠣⠃⠐⠜"
+}
+
+test "a number has one number sign, through its commas and its point" {
+  expect in_english("$4,000.50") == "⠈⠎⠼⠙⠂⠚⠚⠚⠲⠑⠚"
+  expect in_english("1-2 3") == "⠼⠁⠤⠼⠃ ⠼⠉"
+}
+
+test "a letter after a number isn't read as a digit" {
+  expect in_english("41") == "⠼⠙⠁"
+  expect in_english("4a") == "⠼⠙⠰⠁"
+  expect in_english("4.a") == "⠼⠙⠲⠰⠁"
+  expect in_english("4th") == "⠼⠙⠞⠓"
+}
+
+table Piece | text: Str {
+  one       | "1"
+  small     | "a"
+  capital   | "A"
+  late      | "z"
+  point     | "."
+  space     | " "
+}
+
+test "different texts feel different" (first: List<Piece>, second: List<Piece>) {
+  a = first.map(piece => piece.text).join("")
+  b = second.map(piece => piece.text).join("")
+  expect (in_english(a) == in_english(b)) == (a == b)
+}
+
+test "a table may use braille patterns, list its own capitals and have no capital sign" {
+  table = Table.parse(english_text.replace("capital 6", "ß ⠎⠎\nB 46-12"))
+  expect shown(table.translate("ABß")) == "⠁⠨⠃⠎⠎"
+}
+
+test "missing characters are listed once each" {
+  expect describe(english().missing_from("Añ ñ\u{200b}")) == "ñ (U+00F1), \u{200b} (U+200B)"
+}
+
+test "a bad entry is refused with its line" {
+  expect refusal("\na") == "2: expected a character and its dots, such as: b 12"
+  expect refusal("a {each("7", "0", "11", "1-", "1 2", "⣿", "\u{2800}", "⠁1")}")
+    == "1: expected dots from 1 to 6, such as 4-234, or six-dot braille"
+  expect refusal("ab 1") == "1: ab isn't one character, or capital, number or letter"
+  expect refusal("a 1\na 2") == "2: a is given twice"
+  expect refusal("number 1\nnumber 2") == "2: the number sign is given twice"
+}
+
+test "a table that could confuse keys or numbers is refused" {
+  expect refusal(english_text.replace("\nq 12345", ""))
+    == "0: a to z and 0 to 9 are needed, but it lacks q (U+0071)"
+  expect refusal(english_text.replace("q 12345", "q 1-2")) == "0: q has to be one cell"
+  expect refusal(english_text.replace("q 12345", "q 1")) == "0: a and q would feel the same"
+  expect refusal(english_text.replace("number 3456", "")) == "0: j and 0 would feel the same"
+  expect refusal(english_text.replace("letter 56", ""))
+    == "0: a number sign needs a letter sign too, to tell 4a from 41"
+}
