@@ -1,0 +1,76 @@
+// Reads the assistant's list of parties and obligations.
+import unicode
+import ./source { Mistake }
+
+pub type Revision = unchanged | changed | added | removed
+
+// `from` owes `to`. Both are positions in the deal's list of parties.
+pub data Obligation { from: Size, to: Size, revision: Revision, text: Text } where from != to
+
+pub data Deal { title: Text? = none, parties: List<Text> = [], obligations: List<Obligation> = [] }
+
+// Every word that the assistant wrote for the reader.
+pub fn Deal.wording(self) -> Text {
+  title = @title else ""
+  "{title} {@parties.join(" ")} {@obligations.map(obligation => obligation.text).join(" ")}"
+}
+
+// The deal so far, and each party's position by its name, whatever its case.
+type Reader { deal: Deal = Deal {}, positions: Map<Text, Size> = Map() }
+
+pub fn parse(text: Str) -> Deal {
+  var reader = Reader {}
+  for line in source.lines(text) { reader.add_line(line) }
+  if reader.deal.parties.is_empty() { fail Mistake { message: "it lists no parties" } }
+  reader.deal
+}
+
+const line_starts = "expected title:, party:, unchanged:, changed:, added: or removed:"
+
+fn Reader.add_line(edit self, line: source.Line) {
+  (start, some(rest)) = line.text.cut(':') else fail line.mistake(line_starts)
+  word = start.trim().lower_ascii()
+  if word == "title" {
+    @set_title(line, rest.trim())
+  } else if word == "party" {
+    @add_party(line, rest.trim())
+  } else {
+    revision = Revision.from_name(word) else fail line.mistake(line_starts)
+    @add_obligation(line, revision, rest)
+  }
+}
+
+fn Reader.set_title(edit self, line: source.Line, title: Str) {
+  if title.is_empty() { fail line.mistake("the title is blank") }
+  if @deal.title is not none { fail line.mistake("there's already a title") }
+  @deal.title = title
+}
+
+fn Reader.add_party(edit self, line: source.Line, name: Str) {
+  if name.is_empty() { fail line.mistake("the party has no name") }
+  if name.has(':') or name.contains("->") {
+    fail line.mistake("a party's name can't have : or -> in it")
+  }
+
+  key = unicode.name_key(name)
+  if @positions.has(key) { fail line.mistake("{name} is listed twice") }
+  @positions[key] = @deal.parties.size
+  @deal.parties.push(name)
+}
+
+fn Reader.add_obligation(edit self, line: source.Line, revision: Revision, rest: Str) {
+  form = "expected {revision.name}: PARTY -> PARTY: what is owed"
+  (names, some(text)) = rest.cut(':') else fail line.mistake(form)
+  (from_name, some(to_name)) = names.cut_text("->") else fail line.mistake(form)
+  if from_name.is_blank() or to_name.is_blank() or text.is_blank() { fail line.mistake(form) }
+
+  from = @position_of(line, from_name.trim())
+  to = @position_of(line, to_name.trim())
+  if from == to { fail line.mistake("{from_name.trim()} can't owe itself") }
+  @deal.obligations.push(Obligation { from, to, revision, text: text.trim() })
+}
+
+fn Reader.position_of(self, line: source.Line, name: Str) -> Size {
+  @positions.get(unicode.name_key(name))
+    else fail line.mistake("{name} isn't listed as a party above this line")
+}

@@ -1,0 +1,50 @@
+fn refusal(text: Str) -> Text {
+  _ = parse(text) catch mistake { return "{mistake.line_number else 0}: {mistake.message}" }
+  "accepted"
+}
+
+test "a deal is read, whatever the case and spacing of its names" {
+  deal = parse("""
+    Title: Sale: draft 2
+    party: Big  Buyer
+    party: Seller
+    // The price went up.
+    Changed : big buyer->SELLER: pay at 9:30 -> noon
+    """)
+  expect deal == Deal {
+    title: "Sale: draft 2",
+    parties: ["Big Buyer", "Seller"],
+    obligations: [Obligation { from: 0, to: 1, revision: :changed, text: "pay at 9:30 -> noon" }],
+  }
+
+  expect deal.wording() == "Sale: draft 2 Big Buyer Seller pay at 9:30 -> noon"
+}
+
+test "every obligation is kept in order, even a repeated one" (steps: List<(Revision, Bool)>) {
+  var text = "party: a\nparty: b\n", expected = List<Obligation>()
+  for (revision, is_forward) in steps {
+    text.add("{revision.name}: {if is_forward { "a -> b" } else { "b -> a" }}: pay\n")
+    (from, to) = if is_forward { (0, 1) } else { (1, 0) }
+    expected.push(Obligation { from, to, revision, text: "pay" })
+  }
+
+  expect parse(text).obligations == expected
+}
+
+test "a bad title or party is refused" {
+  expect refusal("") == "0: it lists no parties"
+  expect refusal(each("hello", "owes: a -> b: pay")) == "1: {line_starts}"
+  expect refusal("title:") == "1: the title is blank"
+  expect refusal("title: a\ntitle: b") == "2: there's already a title"
+  expect refusal("party: ") == "1: the party has no name"
+  expect refusal(each("party: a:b", "party: a->b")) == "1: a party's name can't have : or -> in it"
+  expect refusal("party: Ann\n\nparty: ANN") == "3: ANN is listed twice"
+}
+
+test "a bad obligation is refused" {
+  parties = "party: a\nparty: b\n"
+  expect refusal("{parties}added: {each("a -> b", "a -> b: ", "a b: pay", "-> b: pay")}")
+    == "3: expected added: PARTY -> PARTY: what is owed"
+  expect refusal("{parties}added: a -> c: pay") == "3: c isn't listed as a party above this line"
+  expect refusal("{parties}added: a -> A: pay") == "3: a can't owe itself"
+}
