@@ -1,0 +1,76 @@
+// Invents a short key for each party.
+import unicode
+import ./braille { Cell, letters }
+import ./source { Mistake }
+
+// A party's box has room for this many cells.
+pub const longest = 3
+
+pub data Key { print: Text, cells: List<Cell> }
+
+// Returns a key for each name. A key depends only on the names before it, so a party that's added
+// to the end of a later draft changes nobody else's.
+pub fn invent(names: [Text], table: braille.Table) -> List<Key> {
+  claim if succeeds { result.size == names.size }
+  claim if succeeds {
+    every key in result { 2 <= key.cells.size <= longest }
+  }
+
+  // Keys are compared as the finger meets them, since a table may give two letters the same cell.
+  claim if succeeds {
+    every i in 0..result.size {
+      every j in 0..i { result[i].cells != result[j].cells }
+    }
+  }
+
+  var keys = List<Key>(), taken = Set<List<Cell>>(), spares_used = 0
+  for name in names {
+    invariant every key in keys { taken.has(key.cells) }
+
+    var ideas = ideas_for(name, table).reversed()
+    loop {
+      print = ideas.pop() else next_spare(edit spares_used)
+      cells = table.translate(print)
+      if 2 <= cells.size <= longest and taken.add(cells) {
+        keys.push(Key { print, cells })
+        break
+      }
+    }
+  }
+
+  keys
+}
+
+// Returns two-letter keys that recall the name, best first. Each is its first letter, and then
+// another word's initial, or else another of its letters, or else any letter.
+fn ideas_for(name: Str, table: braille.Table) -> List<Text> {
+  words = name.words().map(word => key_letters(word, table)).filter(word => not word.is_empty())
+  spelling = words.flat_map(word => word)
+  first = spelling.first() else return []
+  seconds = words[1..].map(word => word[0]) + spelling[1..] + letters.char_list()
+  seconds.map(second => "{first}{second}")
+}
+
+// Returns the word's letters that take one cell, small and without their accents.
+fn key_letters(word: Str, table: braille.Table) -> List<Char> {
+  plain = unicode.nfd(unicode.lower(word))
+  plain.char_list().filter(c => unicode.is_letter(c) and table.only_cell(c) is not none)
+}
+
+// Counts through aa to zz, and then aaa to zzz.
+fn next_spare(edit used: Int) -> Text {
+  base = letters.size
+  pairs = base * base
+  if used == pairs + pairs * base {
+    fail Mistake { message: "it has more parties than there are keys of three letters" }
+  }
+
+  places = if used < pairs {
+    copy [used / base, used % base][..]
+  } else {
+    copy [used / pairs - 1, used / base % base, used % base][..]
+  }
+
+  used += 1
+  places.map(place => "{Char(letters[place])}").join("")
+}

@@ -1,0 +1,36 @@
+import ./samples { english, english_text, shown }
+
+fn printed(names: [Text]) -> List<Text> { invent(names, english()).map(key => key.print) }
+
+test "a key recalls its party's name" {
+  expect printed(["Harbor Mill", "Buyer", "Élan", "3M Company"]) == ["hm", "bu", "el", "mc"]
+  expect shown(invent(["Harbor Mill"], english())[0].cells) == "⠓⠍"
+}
+
+test "a name whose key is taken gets the next best" {
+  expect printed(["Acme Inc", "Acme Iron", "Acme Iron Works", "A", "A."])
+    == ["ai", "ac", "aw", "aa", "ab"]
+}
+
+test "a name with no letters gets a spare key" { expect printed(["1", "2"]) == ["aa", "ab"] }
+
+test "letters that differ only in print don't make different keys" {
+  table = braille.Table.parse("{english_text}\nα 1\nβ 12")
+  expect invent(["ab", "αβ"], table).map(key => key.print) == ["ab", "αa"]
+}
+
+test "keys take a third letter once the pairs run out" {
+  keys = printed(List.filled(26 * 26 + 2, "Fund"))
+  expect keys[..26 * 26].all(key => key.size == 2)
+  expect keys[26 * 26..] == ["aaa", "aab"]
+}
+
+test "the spare keys end at zzz" {
+  var used = 26 * 26 + 26 * 26 * 26 - 1
+  expect next_spare(edit used) == "zzz"
+  expect next_spare(edit used) fails Mistake { .. }
+}
+
+test "adding a party changes no earlier key" (names: List<Text>, added: Text) {
+  expect printed(names + [added])[..names.size] == printed(names)
+}
