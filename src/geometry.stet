@@ -9,6 +9,20 @@ pub fn Point.moved(self, direction: Direction, length: Int) -> Point {
 // The distance along rows and columns.
 pub fn Point.distance_to(self, other: Point) -> Int { (@x - other.x).abs() + (@y - other.y).abs() }
 
+pub fn Point.direction_to(self, other: Point) -> Direction {
+  require (@x == other.x) != (@y == other.y)
+
+  if other.x > @x {
+    :east
+  } else if other.x < @x {
+    :west
+  } else if other.y > @y {
+    :south
+  } else {
+    :north
+  }
+}
+
 pub table Direction | dx: Int | dy: Int {
   east              | 1       | 0
   south             | 0       | 1

@@ -1,0 +1,133 @@
+// The grid that a sheet is laid out on. Each node belongs to one thing at most, whose ink stays
+// within `reach` of its nodes and the steps between them. That leaves a fingertip between things.
+import ./geometry { Direction, Point, Rect, between }
+import ./marks { braille_height }
+import ./pages { Paper, fingertip }
+
+pub const reach = 40
+pub const pitch = fingertip + 2 * reach
+
+// A box covers two nodes each way, and lanes of three nodes run between boxes.
+const box_nodes = 2
+const lane_nodes = 3
+
+// A doorstep is a free node beside a box. Whatever takes it also blocks a way in or out.
+pub type Ground = open | doorstep | taken
+
+pub type Grid { origin: Point, columns: Int, rows: Int, ground: List<Ground> }
+
+// The grid fills the paper below its heading.
+pub fn Grid.new(paper: Paper) -> Grid {
+  printable = paper.printable()
+  area = Rect { ..printable, top: printable.top + braille_height + fingertip }.grown(-reach)
+  width = area.right - area.left
+  columns = width / pitch + 1
+  rows = (area.bottom - area.top) / pitch + 1
+  origin = Point { x: area.left + width % pitch / 2, y: area.top }
+  Grid { origin, columns, rows, ground: List.filled(columns * rows, Ground.open) }
+}
+
+pub fn Grid.node_count(self) -> Size { @ground.size }
+
+fn Grid.node(self, column: Int, row: Int) -> Point {
+  Point { x: @origin.x + column * pitch, y: @origin.y + row * pitch }
+}
+
+// Returns none if the node is off the grid.
+pub fn Grid.index_of(self, node: Point) -> Size? {
+  column = (node.x - @origin.x).floor_div(pitch)
+  row = (node.y - @origin.y).floor_div(pitch)
+  if 0 <= column < @columns and 0 <= row < @rows { row * @columns + column } else { none }
+}
+
+// What's off the grid counts as taken.
+pub fn Grid.ground_at(self, node: Point) -> Ground {
+  index = @index_of(node) else return :taken
+  @ground[index]
+}
+
+fn Grid.set(edit self, node: Point, ground: Ground) {
+  index = @index_of(node) else panic("only nodes on the grid are used")
+  @ground[index] = ground
+}
+
+pub fn Grid.occupy(edit self, nodes: [Point]) {
+  for node in nodes { @set(node, :taken) }
+}
+
+// Returns the nodes, on the grid or off it, whose ink could come within a fingertip of an area.
+pub fn Grid.nodes_near(self, area: Rect) -> List<Point> {
+  zone = area.grown(reach + fingertip - 1)
+  var nodes = List<Point>()
+  for row in (zone.top - @origin.y).ceil_div(pitch)..=(zone.bottom - @origin.y).floor_div(pitch) {
+    for column in (zone.left - @origin.x).ceil_div(pitch)..=(zone.right - @origin.x).floor_div(
+      pitch
+    ) {
+      nodes.push(@node(column, row))
+    }
+  }
+
+  nodes
+}
+
+// One of the few places where a party's box may stand. `corner` is its top left node.
+pub data Seat { corner: Point }
+
+// Returns the seats in reading order.
+pub fn Grid.seats(self) -> List<Seat> {
+  seat_offsets(@rows).flat_map(row => {
+    seat_offsets(@columns).map(column => Seat { corner: @node(column, row) })
+  })
+}
+
+fn seat_offsets(nodes: Int) -> List<Int> {
+  period = box_nodes + lane_nodes
+  count = (nodes + lane_nodes) / period
+  spare = (nodes + lane_nodes) % period
+  List.filled_by(count, index => spare / 2 + index * period)
+}
+
+// The outside of the box.
+pub fn Seat.outline(self) -> Rect {
+  between(@corner, @corner.moved(:east, pitch).moved(:south, pitch)).grown(reach)
+}
+
+// A way in or out of a box, from one of its own nodes.
+pub data Door { node: Point, outward: Direction }
+
+pub fn Door.step(self) -> Point { @node.moved(@outward, pitch) }
+
+pub fn Seat.doors(self) -> List<Door> {
+  var doors = List<Door>()
+  for (down, vertical) in [(0, Direction.north), (pitch, Direction.south)] {
+    for (across, horizontal) in [(0, Direction.west), (pitch, Direction.east)] {
+      node = @corner.moved(:east, across).moved(:south, down)
+      doors.push(Door { node, outward: vertical })
+      doors.push(Door { node, outward: horizontal })
+    }
+  }
+
+  doors
+}
+
+pub fn Grid.add_box(edit self, seat: Seat) {
+  for door in seat.doors() {
+    @set(door.node, :taken)
+    if @ground_at(door.step()) is :open { @set(door.step(), :doorstep) }
+  }
+}
+
+test "smaller paper has fewer seats, and not smaller ones" {
+  expect Paper.all.map(paper => Grid.new(paper).seats().size) == [9, 6, 15, 6, 12]
+}
+
+test "a box is near its own four nodes alone" {
+  var grid = Grid.new(each(Paper.all))
+  for seat in grid.seats() {
+    nodes = grid.nodes_near(seat.outline())
+    expect nodes.size == 4 and nodes.all(node => grid.ground_at(node) is :open)
+    expect grid.nodes_near(seat.outline().grown(1)).size == 16
+    grid.add_box(seat)
+    expect nodes.all(node => grid.ground_at(node) is :taken)
+  }
+}
