@@ -1,5 +1,6 @@
 // Inputs and helpers that several modules' tests share.
 import ./braille
+import ./deals { Deal, Obligation, Revision }
 
 pub const english_text: Str = embed "../examples/english.table"
 
@@ -8,4 +9,30 @@ pub fn english() -> braille.Table { braille.Table.parse(english_text) }
 // Shows cells as Unicode's braille patterns, and a blank cell as a space.
 pub fn shown(cells: [braille.Cell]) -> Text {
   cells.map(cell => "{Char.of(0x2800 + u32(cell)) else '?'}").join("").replace("\u{2800}", " ")
+}
+
+// Few enough parties that obligations often share one, and more than fit on most sheets.
+pub type Party = Int where 0 <= it < 12
+
+pub data Debt { from: Party, to: Party, revision: Revision }
+
+// Debts of a party to itself are left out, since the deal's reader refuses them.
+pub fn deal_of(debts: [Debt]) -> Deal {
+  obligations = debts.filter(debt => debt.from != debt.to).map(debt => {
+    Obligation { from: debt.from, to: debt.to, revision: debt.revision, text: "Pay." }
+  })
+
+  Deal { parties: List.filled_by(12, party => "Party {party}"), obligations }
+}
+
+// Each of the parties owes each of the others.
+pub fn everyone_owes_everyone(party_count: Party) -> Deal {
+  var debts = List<Debt>()
+  for from in 0..party_count {
+    for to in 0..party_count {
+      debts.push(Debt { from, to, revision: Revision.all[(from + to) % 4] })
+    }
+  }
+
+  deal_of(debts)
 }

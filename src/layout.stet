@@ -1,0 +1,139 @@
+// Shares a deal's obligations among as many sheets as they need.
+import ./deals { Deal }
+import ./grids { Grid, Seat }
+import ./pages { Paper, fingertip }
+import ./routes { Route }
+import ./seating { Seating }
+import ./source { Mistake }
+
+// `obligation` is a position in the deal.
+pub data Line { obligation: Size, route: Route }
+
+pub data Sheet { boxes: Seating = Seating(), lines: List<Line> = [] }
+
+// `label_widths` has the width of each obligation's number.
+data Job { deal: Deal, paper: Paper, label_widths: List<Int> }
+
+// How many orders a sheet's lines are tried in.
+const attempts = 4
+
+spec fn times_on(lines: [Line], obligation: Int) -> Int {
+  lines.count(line => line.obligation == obligation)
+}
+
+spec fn times_drawn(sheets: [Sheet], obligation: Int) -> Int {
+  sheets.sum(sheet => times_on(sheet.lines, obligation))
+}
+
+pub fn lay_out(deal: Deal, paper: Paper, label_widths: [Int]) -> List<Sheet> {
+  require label_widths.size == deal.obligations.size
+
+  // No obligation is lost, or drawn twice.
+  claim if succeeds {
+    every n in 0..deal.obligations.size { times_drawn(result, n) == 1 }
+  }
+
+  job = Job { deal, paper, label_widths }
+  var sheets = List<Sheet>(), last_seats = Seating()
+  var waiting: List<Size> = List.filled_by(deal.obligations.size, n => n)
+  while not waiting.is_empty() {
+    sheet = job.next_sheet(waiting, last_seats)
+    waiting.retain(n => not sheet.has_line(n))
+    for party, seat in sheet.boxes { last_seats[party] = seat }
+    sheets.push(sheet)
+  }
+
+  everyone: List<Size> = List.filled_by(deal.parties.size, party => party)
+  add_idle_parties(edit sheets, everyone.filter(party => not last_seats.has(party)), paper)
+  sheets
+}
+
+fn Sheet.has_line(self, obligation: Size) -> Bool {
+  @lines.any(line => line.obligation == obligation)
+}
+
+// Returns a sheet with at least one of the waiting obligations.
+fn Job.next_sheet(self, waiting: [Size], last_seats: Seating) -> Sheet {
+  seats = Grid.new(@paper).seats()
+  obligations = waiting.map(n => @deal.obligations[n])
+  parties = seating.choose_parties(obligations, seats.size)
+  boxes = seating.arrange(parties, obligations, seats, last_seats)
+  var lines = @most_lines(boxes, waiting)
+  if not lines.is_empty() { return @sheet_of(boxes, lines) }
+
+  // A very wide number only fits beside a long line.
+  first = obligations[0]
+  corners: Seating = Map.of_pairs([(first.from, seats[0]), (first.to, seats[seats.size - 1])])
+  lines = @most_lines(corners, waiting)
+  if lines.is_empty() {
+    fail Mistake { message: "the number of obligation {waiting[0] + 1} is too wide for the paper" }
+  }
+
+  @sheet_of(corners, lines)
+}
+
+// Leaves out the boxes whose lines all had to wait for another sheet.
+fn Job.sheet_of(self, take boxes: Seating, take lines: List<Line>) -> Sheet {
+  drawn = lines.map(line => @deal.obligations[line.obligation])
+  boxes.retain((party, _) => drawn.any(each => each.from == party or each.to == party))
+  Sheet { boxes, lines }
+}
+
+// Routes the short lines first. If some are shut out, it starts again with those in front.
+fn Job.most_lines(self, boxes: Seating, waiting: [Size]) -> List<Line> {
+  obligations = @deal.obligations
+  var order = waiting.filter(n => boxes.has(obligations[n].from) and boxes.has(obligations[n].to))
+  order.sort_by_int(n => seating.distance(boxes, obligations[n].from, obligations[n].to))
+
+  var best = List<Line>()
+  for _ in 0..attempts {
+    lines = @route_in_order(boxes, order)
+    if lines.size == order.size { return lines }
+    order.sort_by_int(n => Int(lines.any(line => line.obligation == n)))
+    if lines.size > best.size { best = lines }
+  }
+
+  best
+}
+
+fn Job.route_in_order(self, boxes: Seating, order: [Size]) -> List<Line> {
+  var grid = Grid.new(@paper), lines = List<Line>(), shut_out = Set<(Size, Size)>()
+  for _, seat in boxes { grid.add_box(seat) }
+  for n in order {
+    obligation = @deal.obligations[n]
+    ends = (obligation.from, obligation.to)
+    if shut_out.has(ends) { continue }
+    if routes.add(edit grid, boxes[ends.0], boxes[ends.1], @label_widths[n]) is some(route) {
+      lines.push(Line { obligation: n, route })
+    } else {
+      _ = shut_out.add(ends)
+    }
+  }
+
+  lines
+}
+
+// A party with no obligations gets a box wherever there's a seat to spare.
+fn add_idle_parties(edit sheets: List<Sheet>, parties: [Size], paper: Paper) {
+  seats = Grid.new(paper).seats()
+  var at = 0
+  for party in parties {
+    loop {
+      if at == sheets.size { sheets.push(Sheet {}) }
+      if seats.first_where(seat => sheets[at].has_room_at(seat)) is some(seat) {
+        sheets[at].boxes[party] = seat
+        break
+      }
+
+      at += 1
+    }
+  }
+}
+
+fn Sheet.has_room_at(self, seat: Seat) -> Bool {
+  outline = seat.outline()
+  @boxes.all((_, taken) => taken != seat) and @lines.all(line => {
+    not line.route.nodes.any(node => outline.has(node))
+      and line.route.label.is_apart_from(outline, fingertip)
+  })
+}

@@ -1,0 +1,61 @@
+import ./marks { braille_width }
+import ./samples { Debt, deal_of, everyone_owes_everyone }
+
+fn sheets_for(deal: Deal, paper: Paper, label_cells: Int = 3) -> List<Sheet> {
+  lay_out(deal, paper, List.filled(deal.obligations.size, braille_width(label_cells)))
+}
+
+fn debts(pairs: [(samples.Party, samples.Party)]) -> Deal {
+  deal_of(pairs.map(((from, to)) => Debt { from, to, revision: :added }))
+}
+
+fn expect_complete(deal: Deal, sheets: [Sheet]) {
+  drawn = sheets.flat_map(sheet => sheet.lines.map(line => Int(line.obligation)))
+  expect drawn.sorted() == List.filled_by(deal.obligations.size, n => n)
+  for party in 0..deal.parties.size { expect sheets.any(sheet => sheet.boxes.has(party)) }
+  for sheet in sheets {
+    for Line { obligation, route } in sheet.lines {
+      expect sheet.boxes[deal.obligations[obligation].from].outline().has(route.nodes[0])
+      expect sheet.boxes[deal.obligations[obligation].to].outline()
+        .has(route.nodes[route.nodes.size - 1])
+    }
+  }
+}
+
+test "every party has a box, and every obligation one line between the right boxes" (
+  owed: List<Debt>,
+  paper: Paper,
+) {
+  deal = deal_of(owed)
+  expect_complete(deal, sheets_for(deal, paper))
+}
+
+test "a ring of four with a diagonal fits on one sheet" {
+  sheets = sheets_for(debts([(0, 1), (1, 2), (2, 3), (3, 0), (0, 2)]), :braille)
+  expect sheets[0].lines.size == 5
+}
+
+test "three parties who each owe three others can't be drawn flat, so a line moves" {
+  deal = debts([(0, 3), (0, 4), (0, 5), (1, 3), (1, 4), (1, 5), (2, 3), (2, 4), (2, 5)])
+  sheets = sheets_for(deal, each(Paper.all))
+  expect_complete(deal, sheets)
+  expect sheets.count(sheet => not sheet.lines.is_empty()) == 2
+}
+
+test "crowded deals spread over more sheets" {
+  deal = each(everyone_owes_everyone(7), debts(List.filled(30, (0, 1))))
+  expect_complete(deal, sheets_for(deal, each(Paper.all)))
+}
+
+test "parties with no obligations fill the spare seats, and then sheets of their own" {
+  expect sheets_for(debts([(0, 1)]), :braille).map(sheet => sheet.boxes.size) == [9, 3]
+}
+
+test "a wide number gets a longer line, and one that can't fit is refused" {
+  deal = debts([(0, 1)])
+  expect_complete(deal, sheets_for(deal, :a4, label_cells: 12))
+  expect sheets_for(deal, :a4, label_cells: 40) fails Mistake {
+    message: "the number of obligation 1 is too wide for the paper",
+    ..,
+  }
+}
