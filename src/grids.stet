@@ -7,12 +7,16 @@ import ./pages { Paper, fingertip }
 pub const reach = 40
 pub const pitch = fingertip + 2 * reach
 
-// A box covers two nodes each way, and lanes of three nodes run between boxes.
-const box_nodes = 2
+// The sizes in nodes of a box, and of the lanes between boxes.
+const box_columns = 3
+const box_rows = 2
 const lane_nodes = 3
 
-// A doorstep is a free node beside a box. Whatever takes it also blocks a way in or out.
-pub type Ground = open | doorstep | taken
+pub type Ground =
+  | open
+  | doorstep  // A free node beside a box. Whatever takes it also blocks a way in or out.
+  | doorway   // A box's own node. It serves one line, since two at one corner would be too close.
+  | taken
 
 pub type Grid { origin: Point, columns: Int, rows: Int, ground: List<Ground> }
 
@@ -75,21 +79,25 @@ pub data Seat { corner: Point }
 
 // Returns the seats in reading order.
 pub fn Grid.seats(self) -> List<Seat> {
-  seat_offsets(@rows).flat_map(row => {
-    seat_offsets(@columns).map(column => Seat { corner: @node(column, row) })
+  seat_offsets(@rows, box_rows).flat_map(row => {
+    seat_offsets(@columns, box_columns).map(column => Seat { corner: @node(column, row) })
   })
 }
 
-fn seat_offsets(nodes: Int) -> List<Int> {
+fn seat_offsets(nodes: Int, box_nodes: Int) -> List<Int> {
   period = box_nodes + lane_nodes
   count = (nodes + lane_nodes) / period
   spare = (nodes + lane_nodes) % period
   List.filled_by(count, index => spare / 2 + index * period)
 }
 
+fn Seat.node(self, column: Int, row: Int) -> Point {
+  @corner.moved(:east, column * pitch).moved(:south, row * pitch)
+}
+
 // The outside of the box.
 pub fn Seat.outline(self) -> Rect {
-  between(@corner, @corner.moved(:east, pitch).moved(:south, pitch)).grown(reach)
+  between(@corner, @node(box_columns - 1, box_rows - 1)).grown(reach)
 }
 
 // A way in or out of a box, from one of its own nodes.
@@ -99,12 +107,14 @@ pub fn Door.step(self) -> Point { @node.moved(@outward, pitch) }
 
 pub fn Seat.doors(self) -> List<Door> {
   var doors = List<Door>()
-  for (down, vertical) in [(0, Direction.north), (pitch, Direction.south)] {
-    for (across, horizontal) in [(0, Direction.west), (pitch, Direction.east)] {
-      node = @corner.moved(:east, across).moved(:south, down)
-      doors.push(Door { node, outward: vertical })
-      doors.push(Door { node, outward: horizontal })
-    }
+  for column in 0..box_columns {
+    doors.push(Door { node: @node(column, 0), outward: :north })
+    doors.push(Door { node: @node(column, box_rows - 1), outward: :south })
+  }
+
+  for row in 0..box_rows {
+    doors.push(Door { node: @node(0, row), outward: :west })
+    doors.push(Door { node: @node(box_columns - 1, row), outward: :east })
   }
 
   doors
@@ -112,22 +122,22 @@ pub fn Seat.doors(self) -> List<Door> {
 
 pub fn Grid.add_box(edit self, seat: Seat) {
   for door in seat.doors() {
-    @set(door.node, :taken)
+    @set(door.node, :doorway)
     if @ground_at(door.step()) is :open { @set(door.step(), :doorstep) }
   }
 }
 
 test "smaller paper has fewer seats, and not smaller ones" {
-  expect Paper.all.map(paper => Grid.new(paper).seats().size) == [9, 6, 15, 6, 12]
+  expect Paper.all.map(paper => Grid.new(paper).seats().size) == [9, 6, 10, 6, 12]
 }
 
-test "a box is near its own four nodes alone" {
+test "a box is near its own six nodes alone" {
   var grid = Grid.new(each(Paper.all))
   for seat in grid.seats() {
     nodes = grid.nodes_near(seat.outline())
-    expect nodes.size == 4 and nodes.all(node => grid.ground_at(node) is :open)
-    expect grid.nodes_near(seat.outline().grown(1)).size == 16
+    expect nodes.size == 6 and nodes.all(node => grid.ground_at(node) is :open)
+    expect grid.nodes_near(seat.outline().grown(1)).size == 20
     grid.add_box(seat)
-    expect nodes.all(node => grid.ground_at(node) is :taken)
+    expect nodes.all(node => grid.ground_at(node) is :doorway)
   }
 }

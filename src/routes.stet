@@ -7,9 +7,9 @@ import ./marks { Mark, braille_height }
 const turn_cost = 5
 
 table step_cost(ground: Ground) -> Int? {
-  :open     => 2
-  :doorstep => 4
-  :taken    => none
+  :open              => 2
+  :doorstep          => 4
+  :doorway or :taken => none
 }
 
 // No texture reaches further than this from the middle of its line.
@@ -52,7 +52,7 @@ fn cheapest_path(grid: Grid, from: Seat, to: Seat) -> List<Point>? {
   var settled = List<Visit>(), frontier = Heap<Visit>()
   var is_settled = List.filled(grid.node_count() * Direction.all.size, false)
   for door in to.doors() {
-    if grid.ground_at(door.step()) is :taken { continue }
+    if grid.ground_at(door.node) is :taken or grid.ground_at(door.step()) is :taken { continue }
     settled.push(Visit { node: door.node, heading: door.outward, cost: 0, previous: none })
     settled.push(Visit {
       node: door.step(),
@@ -83,7 +83,8 @@ fn advance(grid: Grid, settled: [Visit], heading: Direction, goal: Seat) -> Visi
   previous = settled.size - 1
   visit = settled[previous]
   node = visit.node.moved(heading, pitch)
-  step = if goal.outline().has(node) { 0 } else { try step_cost(grid.ground_at(node)) }
+  ground = grid.ground_at(node)
+  step = if ground is :doorway and goal.outline().has(node) { 0 } else { try step_cost(ground) }
   turn = if heading == visit.heading { 0 } else { turn_cost }
   Visit { node, heading, cost: visit.cost + step + turn, previous }
 }

@@ -36,7 +36,7 @@ test "a number that's too wide to go between neighbors fits beside a longer line
 test "a line that would have to cross is refused" {
   var grid = grid_with_every_box(:braille)
   seats = grid.seats()
-  top = seats[0].corner.moved(:east, 3 * pitch)
+  top = seats[0].corner.moved(:east, 4 * pitch)
   grid.occupy(List.filled_by(13, row => top.moved(:south, row * pitch)))
   expect add(edit grid, seats[0], seats[1], braille_width(2)) is none
 }
@@ -56,7 +56,7 @@ test "routes join their seats, share no node and keep off each other's numbers" 
     expect from.outline().has(nodes[0]) and to.outline().has(nodes[nodes.size - 1])
     for index in 1..nodes.size { expect nodes[index - 1].distance_to(nodes[index]) == pitch }
     for other in made {
-      expect not nodes[1..nodes.size - 1].any(node => other.nodes.has(node))
+      expect not nodes.any(node => other.nodes.has(node))
       expect route.label.is_apart_from(other.label, fingertip)
     }
 

@@ -15,7 +15,9 @@ test "a party that everyone owes sits in the middle" {
   seats = Grid.new(:braille).seats()
   seating = arrange([0, 1, 2, 3, 4], owing([(0, 4), (1, 4), (2, 4), (3, 4)]), seats, Seating())
   expect seating[4] == seats[4]
-  for party in 0..4 { expect distance(seating, party, 4) == 5 * pitch }
+  for party in 0..4 {
+    expect [1, 3, 5, 7].any(beside => seating[party] == seats[beside])
+  }
 }
 
 test "parties stay where they were on an earlier sheet" {
