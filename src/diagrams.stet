@@ -51,7 +51,7 @@ fn line_figure(line: Line, deal: Deal, table: braille.Table) -> Figure {
   obligation = deal.obligations[line.obligation]
   print = number_of(line.obligation)
   corner = Point { x: line.route.label.left, y: line.route.label.top }
-  label = Mark.writing(Writing { corner, cells: table.translate(print), print })
+  label = marks.write(print, corner, table)
   Figure {
     role: :line(obligation.from, obligation.to),
     description: "{print} {obligation.revision.name}: {obligation.text}",

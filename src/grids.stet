@@ -1,7 +1,6 @@
 // The grid that a sheet is laid out on. Each node belongs to one thing at most, whose ink stays
 // within `reach` of its nodes and the steps between them. That leaves a fingertip between things.
 import ./geometry { Direction, Point, Rect, between }
-import ./marks { braille_height }
 import ./pages { Paper, fingertip }
 
 pub const reach = 40
@@ -22,8 +21,7 @@ pub type Grid { origin: Point, columns: Int, rows: Int, ground: List<Ground> }
 
 // The grid fills the paper below its heading.
 pub fn Grid.new(paper: Paper) -> Grid {
-  printable = paper.printable()
-  area = Rect { ..printable, top: printable.top + braille_height + fingertip }.grown(-reach)
+  area = paper.body().grown(-reach)
   width = area.right - area.left
   columns = width / pitch + 1
   rows = (area.bottom - area.top) / pitch + 1

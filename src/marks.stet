@@ -21,6 +21,10 @@ pub type Mark =
   | bead(center: Point, radius: Int)
   | arrowhead(tip: Point, heading: Direction)
 
+pub fn write(print: Str, corner: Point, table: braille.Table) -> Mark {
+  :writing(Writing { corner, cells: table.translate(print), print })
+}
+
 pub fn braille_width(cell_count: Int) -> Int {
   (cell_count - 1) * cell_pitch + dot_pitch + dot_diameter
 }

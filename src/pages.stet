@@ -1,6 +1,6 @@
 // A page that's fit to be read by touch. Only `Page.new` can make one, and only a Page is printed.
 import ./geometry { Rect }
-import ./marks { Mark }
+import ./marks { Mark, braille_height }
 
 // The clear paper between separate things, and around braille.
 pub const fingertip = 100
@@ -18,6 +18,11 @@ pub table Paper | width: Int | height: Int {
 
 pub fn Paper.printable(self) -> Rect {
   Rect { left: margin, top: margin, right: @width - margin, bottom: @height - margin }
+}
+
+// What's left below a page's heading.
+pub fn Paper.body(self) -> Rect {
+  Rect { ..@printable(), top: margin + braille_height + fingertip }
 }
 
 // Parties are named by their positions in the deal.

@@ -3,6 +3,13 @@ import ./deals { Revision }
 import ./geometry { Point, clockwise }
 import ./marks { Mark }
 
+pub table name(revision: Revision) -> Str {
+  :unchanged => "solid"
+  :changed   => "dashed"
+  :added     => "zigzag"
+  :removed   => "dotted"
+}
+
 // Draws a straight run along a row or a column. Both ends are always inked, so that a finger
 // doesn't lose the line at a corner.
 pub fn run(revision: Revision, from: Point, to: Point) -> List<Mark> {
