@@ -1,0 +1,41 @@
+import ./samples { Debt, deal_of, english, english_text, everyone_owes_everyone }
+
+test "the key comes first, and the files sort in reading order" {
+  leaves = make(everyone_owes_everyone(11), english(), :a4).leaves
+  names = leaves.map(leaf => leaf.file_name)
+  expect names.is_sorted() and Set.of(names).size == names.size
+  expect names.all(name => is_page_name(name))
+
+  key_count = leaves.count(leaf => leaf.page.title.starts_with("key"))
+  sheet_count = leaves.size - key_count
+  expect key_count >= 10 and sheet_count >= 10
+  for index in 0..key_count {
+    expect leaves[index].page.title == "key {index + 1} of {key_count}"
+  }
+
+  expect leaves[key_count].page.title == "sheet 1 of {sheet_count}"
+}
+
+test "any deal makes pages that pass their check" (owed: List<Debt>, paper: Paper) {
+  expect make(deal_of(owed), english(), paper).leaves.size >= 2
+}
+
+test "characters with no braille are all named, wherever they are" {
+  deal = deals.parse("title: ½\nparty: Peña\nparty: b\nadded: Peña -> b: Pay ¥5")
+  expect make(deal, english(), :a4) fails Mistake {
+    message: "the braille table lacks ½ (U+00BD), ñ (U+00F1), ¥ (U+00A5)",
+    ..,
+  }
+}
+
+test "a heading that's too wide is refused, and not shrunk" {
+  table = braille.Table.parse(english_text.replace("number 3456", "number {"3456-".repeat(12)}1"))
+  expect make(deals.parse("party: Ann"), table, :a4) fails Mistake {
+    message: "the heading \"key 1 of 1\" is too wide for the paper",
+    ..,
+  }
+}
+
+test "other files aren't taken for pages" {
+  expect not is_page_name(each("key.svg", "key-.svg", "key-1.png", "logo-1.svg", "sheet-1-old.svg"))
+}
