@@ -89,6 +89,14 @@ fn seat_offsets(nodes: Int, box_nodes: Int) -> List<Int> {
   List.filled_by(count, index => spare / 2 + index * period)
 }
 
+// Returns true if a row or a column of the seats passes through the node.
+pub fn Grid.is_in_line_with_seats(self, node: Point) -> Bool {
+  column = (node.x - @origin.x) / pitch
+  row = (node.y - @origin.y) / pitch
+  seat_offsets(@columns, box_columns).any(first => first <= column < first + box_columns)
+    or seat_offsets(@rows, box_rows).any(first => first <= row < first + box_rows)
+}
+
 fn Seat.node(self, column: Int, row: Int) -> Point {
   @corner.moved(:east, column * pitch).moved(:south, row * pitch)
 }

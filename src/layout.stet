@@ -1,5 +1,5 @@
 // Shares a deal's obligations among as many sheets as they need.
-import ./deals { Deal }
+import ./deals { Deal, Obligation }
 import ./grids { Grid, Seat }
 import ./pages { Paper, fingertip }
 import ./routes { Route }
@@ -79,35 +79,70 @@ fn Job.sheet_of(self, take boxes: Seating, take lines: List<Line>) -> Sheet {
   Sheet { boxes, lines }
 }
 
-// Routes the short lines first. If some are shut out, it starts again with those in front.
-fn Job.most_lines(self, boxes: Seating, waiting: [Size]) -> List<Line> {
-  obligations = @deal.obligations
-  var order = waiting.filter(n => boxes.has(obligations[n].from) and boxes.has(obligations[n].to))
-  order.sort_by_int(n => seating.distance(boxes, obligations[n].from, obligations[n].to))
+// Returns the waiting obligations between each pair of seated parties, nearest pairs first.
+fn Job.relationships(self, boxes: Seating, waiting: [Size]) -> List<List<Size>> {
+  var by_pair = Map<(Size, Size), List<Size>>()
+  for n in waiting {
+    Obligation { from, to, .. } = @deal.obligations[n]
+    if boxes.has(from) and boxes.has(to) {
+      by_pair.get_or_insert((min(from, to), max(from, to)), []).push(n)
+    }
+  }
 
-  var best = List<Line>()
+  pairs = by_pair.entry_list().sorted_by(pair => {
+    (seating.distance(boxes, pair.key.0, pair.key.1), -pair.value.size)
+  })
+
+  pairs.map(pair => pair.value)
+}
+
+// If some relationships are shut out, this starts again with those in front.
+fn Job.most_lines(self, boxes: Seating, waiting: [Size]) -> List<Line> {
+  var order = @relationships(boxes, waiting), best = List<Line>()
   for _ in 0..attempts {
     lines = @route_in_order(boxes, order)
-    if lines.size == order.size { return lines }
-    order.sort_by_int(n => Int(lines.any(line => line.obligation == n)))
+    if lines.size == order.sum(relationship => relationship.size) { return lines }
+    order.sort_by_int(relationship => Int(lines.any(line => relationship.has(line.obligation))))
     if lines.size > best.size { best = lines }
   }
 
   best
 }
 
-fn Job.route_in_order(self, boxes: Seating, order: [Size]) -> List<Line> {
-  var grid = Grid.new(@paper), lines = List<Line>(), shut_out = Set<(Size, Size)>()
+// A reader who finds two parties' lines will take them for all that there are. So a relationship
+// moves on whole, unless it didn't even fit when it had the sheet to itself.
+fn Job.route_in_order(self, boxes: Seating, order: [List<Size>]) -> List<Line> {
+  var grid = Grid.new(@paper), lines = List<Line>()
   for _, seat in boxes { grid.add_box(seat) }
-  for n in order {
-    obligation = @deal.obligations[n]
-    ends = (obligation.from, obligation.to)
-    if shut_out.has(ends) { continue }
-    if routes.add(edit grid, boxes[ends.0], boxes[ends.1], @label_widths[n]) is some(route) {
-      lines.push(Line { obligation: n, route })
-    } else {
-      _ = shut_out.add(ends)
+  for relationship in order {
+    for preference in routes.Preference.all {
+      var trial = copy grid
+      added = @route_relationship(edit trial, boxes, relationship, preference)
+      may_split = lines.is_empty() and preference is :corner
+      if added.size == relationship.size or may_split {
+        grid = trial
+        lines.append(added)
+        break
+      }
     }
+  }
+
+  lines
+}
+
+// Stops at the first line that has no room.
+fn Job.route_relationship(
+  self,
+  edit grid: Grid,
+  boxes: Seating,
+  relationship: [Size],
+  preference: routes.Preference,
+) -> List<Line> {
+  var lines = List<Line>()
+  for n in relationship {
+    Obligation { from, to, .. } = @deal.obligations[n]
+    route = routes.add(edit grid, boxes[from], boxes[to], @label_widths[n], preference) else break
+    lines.push(Line { obligation: n, route })
   }
 
   lines

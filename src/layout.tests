@@ -42,6 +42,16 @@ test "three parties who each owe three others can't be drawn flat, so a line mov
   expect sheets.count(sheet => not sheet.lines.is_empty()) == 2
 }
 
+test "two parties' lines stay on one sheet when there's room for them" {
+  deal = everyone_owes_everyone(7)
+  for sheet in sheets_for(deal, each(Paper.all)) {
+    drawn = sheet.lines.map(line => deal.obligations[line.obligation])
+    for one in drawn {
+      expect drawn.any(other => other.from == one.to and other.to == one.from)
+    }
+  }
+}
+
 test "crowded deals spread over more sheets" {
   deal = each(everyone_owes_everyone(7), debts(List.filled(30, (0, 1))))
   expect_complete(deal, sheets_for(deal, each(Paper.all)))

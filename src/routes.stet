@@ -32,9 +32,19 @@ pub fn arrow(nodes: [Point]) -> (Point, Direction) {
   (end.moved(heading, -reach - arrow_gap), heading)
 }
 
+// Which way into a box wins when two are equally good. The middle of a side leaves the corners for
+// lines to other parties, and a corner leaves room for a second line alongside.
+pub type Preference = middle | corner
+
 // Finds a route and takes its nodes, or leaves the grid alone if there's no room for one.
-pub fn add(edit grid: Grid, from: Seat, to: Seat, label_width: Int) -> Route? {
-  nodes = try cheapest_path(grid, from, to)
+pub fn add(
+  edit grid: Grid,
+  from: Seat,
+  to: Seat,
+  label_width: Int,
+  preference: Preference = :middle,
+) -> Route? {
+  nodes = try cheapest_path(grid, from, to, preference)
   label = try place_label(grid, nodes, label_width)
   grid.occupy(nodes)
   grid.occupy(grid.nodes_near(label))
@@ -48,16 +58,18 @@ fn is_cheaper(a: Visit, b: Visit) -> Bool { a.cost < b.cost }
 
 // Dijkstra's search. It runs backward, from a straight start of two steps, which keeps corners away
 // from the arrowhead.
-fn cheapest_path(grid: Grid, from: Seat, to: Seat) -> List<Point>? {
+fn cheapest_path(grid: Grid, from: Seat, to: Seat, preference: Preference) -> List<Point>? {
   var settled = List<Visit>(), frontier = Heap<Visit>()
   var is_settled = List.filled(grid.node_count() * Direction.all.size, false)
   for door in to.doors() {
     if grid.ground_at(door.node) is :taken or grid.ground_at(door.step()) is :taken { continue }
-    settled.push(Visit { node: door.node, heading: door.outward, cost: 0, previous: none })
+    is_middle = door.node.x == to.outline().center().x
+    cost = if is_middle == (preference is :middle) { 0 } else { 1 }
+    settled.push(Visit { node: door.node, heading: door.outward, cost, previous: none })
     settled.push(Visit {
       node: door.step(),
       heading: door.outward,
-      cost: 0,
+      cost,
       previous: settled.size - 1,
     })
 
@@ -144,7 +156,10 @@ fn label_cost(grid: Grid, nodes: [Point], label: Rect) -> Int? {
   var cost = 0
   for node in grid.nodes_near(label) {
     node_cost = try step_cost(grid.ground_at(node))
-    if not nodes.has(node) { cost += node_cost }
+    if nodes.has(node) { continue }
+
+    // Straight lines run along the rows and columns of the boxes, so those are best kept free.
+    cost += if grid.is_in_line_with_seats(node) { 3 * node_cost } else { node_cost }
   }
 
   for index in 1..nodes.size {

@@ -14,6 +14,15 @@ test "neighbors are joined by a straight line" {
   expect route.nodes.size == 5 and route.nodes.all(node => node.y == route.nodes[0].y)
 }
 
+test "a number leaves room for a second straight line" {
+  var grid = grid_with_every_box(:braille)
+  seats = grid.seats()
+  neighbor = seats[each(1, 3, 5, 7)]
+  for (from, to) in [(seats[4], neighbor), (neighbor, seats[4])] {
+    expect add(edit grid, from, to, braille_width(3)) is some(route) and route.nodes.size == 5
+  }
+}
+
 test "any two seats can be joined on a sheet with no lines, even with a number of five digits" {
   empty = grid_with_every_box(each(Paper.all))
   width = braille_width(each(2..=6))
