@@ -115,15 +115,17 @@ fn Job.route_in_order(self, boxes: Seating, order: [List<Size>]) -> List<Line> {
   var grid = Grid.new(@paper), lines = List<Line>()
   for _, seat in boxes { grid.add_box(seat) }
   for relationship in order {
+    var best_grid = copy grid, best = List<Line>()
     for preference in routes.Preference.all {
       var trial = copy grid
       added = @route_relationship(edit trial, boxes, relationship, preference)
-      may_split = lines.is_empty() and preference is :corner
-      if added.size == relationship.size or may_split {
-        grid = trial
-        lines.append(added)
-        break
-      }
+      if added.size > best.size { (best_grid, best) = (trial, added) }
+      if best.size == relationship.size { break }
+    }
+
+    if best.size == relationship.size or lines.is_empty() {
+      grid = best_grid
+      lines.append(best)
     }
   }
 

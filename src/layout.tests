@@ -52,6 +52,11 @@ test "two parties' lines stay on one sheet when there's room for them" {
   }
 }
 
+test "a deal between two parties has at least four lines to a sheet" {
+  deal = debts(List.filled(12, (0, 1)))
+  expect sheets_for(deal, each(Paper.all)).count(sheet => not sheet.lines.is_empty()) <= 3
+}
+
 test "crowded deals spread over more sheets" {
   deal = each(everyone_owes_everyone(7), debts(List.filled(30, (0, 1))))
   expect_complete(deal, sheets_for(deal, each(Paper.all)))

@@ -12,6 +12,9 @@ table step_cost(ground: Ground) -> Int? {
   :doorway or :taken => none
 }
 
+// The shortest path often has no room beside it for a number, where a longer one has.
+const path_attempts = 4
+
 // No texture reaches further than this from the middle of its line.
 pub const line_reach = 20
 
@@ -44,11 +47,19 @@ pub fn add(
   label_width: Int,
   preference: Preference = :middle,
 ) -> Route? {
-  nodes = try cheapest_path(grid, from, to, preference)
-  label = try place_label(grid, nodes, label_width)
-  grid.occupy(nodes)
-  grid.occupy(grid.nodes_near(label))
-  Route { nodes, label }
+  var untried = copy grid
+  for _ in 0..path_attempts {
+    nodes = try cheapest_path(untried, from, to, preference)
+    if place_label(grid, nodes, label_width) is some(label) {
+      grid.occupy(nodes)
+      grid.occupy(grid.nodes_near(label))
+      return Route { nodes, label }
+    }
+
+    untried.occupy(nodes[1..nodes.size - 1])
+  }
+
+  none
 }
 
 // A node that the search has reached. `previous` is a position in the list of settled visits.
