@@ -17,6 +17,8 @@ data Job { deal: Deal, paper: Paper, label_widths: List<Int> }
 // How many orders a sheet's lines are tried in.
 const attempts = 4
 
+spec fn times_in(waiting: [Size], obligation: Int) -> Int { waiting.count(n => n == obligation) }
+
 spec fn times_on(lines: [Line], obligation: Int) -> Int {
   lines.count(line => line.obligation == obligation)
 }
@@ -37,10 +39,13 @@ pub fn lay_out(deal: Deal, paper: Paper, label_widths: [Int]) -> List<Sheet> {
   var sheets = List<Sheet>(), last_seats = Seating()
   var waiting: List<Size> = List.filled_by(deal.obligations.size, n => n)
   while not waiting.is_empty() {
-    sheet = job.next_sheet(waiting, last_seats)
-    waiting.retain(n => not sheet.has_line(n))
-    for party, seat in sheet.boxes { last_seats[party] = seat }
-    sheets.push(sheet)
+    invariant every n in 0..deal.obligations.size {
+      times_drawn(sheets, n) + times_in(waiting, n) == 1
+    }
+
+    Sheet { boxes, lines } = job.next_sheet(waiting, last_seats)
+    for party, seat in boxes { last_seats[party] = seat }
+    sheets.push(Sheet { boxes, lines: take_routed(edit waiting, lines) })
   }
 
   everyone: List<Size> = List.filled_by(deal.parties.size, party => party)
@@ -48,8 +53,27 @@ pub fn lay_out(deal: Deal, paper: Paper, label_widths: [Int]) -> List<Sheet> {
   sheets
 }
 
-fn Sheet.has_line(self, obligation: Size) -> Bool {
-  @lines.any(line => line.obligation == obligation)
+// Takes the obligations that were routed out of `waiting`, and returns their lines in its order.
+fn take_routed(edit waiting: List<Size>, routed: [Line]) -> List<Line> {
+  claim every n: Int {
+    times_on(result, n) + times_in(waiting, n) == times_in(old waiting, n)
+  }
+
+  var lines = List<Line>(), left = List<Size>()
+  for at, obligation in waiting {
+    invariant every n: Int {
+      times_on(lines, n) + times_in(left, n) == times_in(waiting[..at], n)
+    }
+
+    if routed.first_where(line => line.obligation == obligation) is some(line) {
+      lines.push(line)
+    } else {
+      left.push(obligation)
+    }
+  }
+
+  waiting = left
+  lines
 }
 
 // Returns a sheet with at least one of the waiting obligations.
@@ -152,6 +176,8 @@ fn Job.route_relationship(
 
 // A party with no obligations gets a box wherever there's a seat to spare.
 fn add_idle_parties(edit sheets: List<Sheet>, parties: [Size], paper: Paper) {
+  claim every n: Int { times_drawn(sheets, n) == times_drawn(old sheets, n) }
+
   seats = Grid.new(paper).seats()
   var at = 0
   for party in parties {
