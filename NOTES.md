@@ -17,3 +17,23 @@
    is owed, in the texture of its revision.
 5. The key comes before the diagrams, and no character of the deal is left out of it.
 6. I'm never handed part of a set of pages, or a set with pages left from an older version.
+
+## Other rules
+- Obligations are numbered in the deal's order, so inserting one renumbers those after it.
+- A key is two letters from the party's name where possible, and three once the pairs run out. It
+  depends only on the parties listed before it. A deal is refused once the three-letter keys run out
+  too, which takes over 18,000 parties.
+- Party names match whatever their case, and can't contain `:` or `->`. A party can't owe itself.
+- A party with no obligations still gets a box, wherever there's room.
+- A box has six lines at most on a sheet. The lines between two parties move to another sheet
+  together, and are only split if they didn't all fit as the first lines on a sheet.
+- The layout is a search that stops early, so it may use more sheets than the fewest possible.
+- A party tends to keep its place from sheet to sheet, but moves if that makes lines shorter.
+- The key shows only the textures that the deal uses. Its own words are English, without punctuation.
+- A word that's longer than a line is cut with no hyphen. A cut number gets its number sign again.
+- Only six-dot, uncontracted braille is written. A number runs on through commas and points.
+- A capital that the table doesn't list is the capital sign and the small letter, or just the small
+  letter if there's no such sign.
+- A table is refused if a letter from a to z takes more than one cell, if any two of those letters
+  and the digits would feel the same, or if it has a number sign but no letter sign.
+- A heading, a number or a character that's too wide for the paper is refused.
