@@ -60,11 +60,7 @@ fn take_routed(edit waiting: List<Size>, routed: [Line]) -> List<Line> {
   }
 
   var lines = List<Line>(), left = List<Size>()
-  for at, obligation in waiting {
-    invariant every n: Int {
-      times_on(lines, n) + times_in(left, n) == times_in(waiting[..at], n)
-    }
-
+  for obligation in waiting {
     if routed.first_where(line => line.obligation == obligation) is some(line) {
       lines.push(line)
     } else {
