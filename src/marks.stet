@@ -46,7 +46,8 @@ fn dot_corner(corner: Point, cell_index: Size, dot: Dot) -> Point {
 // Dots of one cell are at least 2.5 mm apart, and dots of different cells at least 3.5 mm.
 pub proof fn dots_keep_their_distance(corner: Point, i: Size, a: Dot, j: Size, b: Dot) {
   claim if a != b {
-    dot_corner(corner, i, a).distance_to(dot_corner(corner, i, b)) >= 25
+    (dot_corner(corner, i, a).x - dot_corner(corner, i, b).x).abs() >= 25
+      or (dot_corner(corner, i, a).y - dot_corner(corner, i, b).y).abs() >= 25
   }
 
   claim if i < j {
