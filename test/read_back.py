@@ -13,11 +13,47 @@ import subprocess
 import xml.etree.ElementTree as xml
 from pathlib import Path
 
-TABLE = Path(__file__).parent / "../examples/english.table"
+EXAMPLES = Path(__file__).parent / "../examples"
+TABLE = EXAMPLES / "english.table"
 SVG = "{http://www.w3.org/2000/svg}"
 ROUNDING = 1e-6
-LETTERS = dict(zip("⠁⠃⠉⠙⠑⠋⠛⠓⠊⠚⠅⠇⠍⠝⠕⠏⠟⠗⠎⠞⠥⠧⠺⠭⠽⠵⠲\u2800", "abcdefghijklmnopqrstuvwxyz. "))
+LETTERS = dict(zip("⠁⠃⠉⠙⠑⠋⠛⠓⠊⠚⠅⠇⠍⠝⠕⠏⠟⠗⠎⠞⠥⠧⠺⠭⠽⠵", "abcdefghijklmnopqrstuvwxyz"))
 DIGITS = dict(zip("⠁⠃⠉⠙⠑⠋⠛⠓⠊⠚", "1234567890"))
+
+# These are written out here, and not read from the table, so that a slip in the table is noticed.
+SIGNS = {
+    "\u2800": " ", "⠂": ",", "⠲": ".", "⠆": ";", "⠒": ":", "⠖": "!", "⠦": "?", "⠄": "'", "⠴": "”",
+    "⠤": "-", "⠠⠦": "‘", "⠠⠶": '"', "⠠⠤": "–", "⠐⠣": "(", "⠐⠜": ")", "⠨⠣": "[", "⠨⠜": "]",
+    "⠸⠌": "/", "⠈⠯": "&", "⠈⠁": "@", "⠸⠹": "#", "⠨⠴": "%", "⠐⠖": "+", "⠐⠶": "=", "⠐⠔": "*",
+    "⠈⠎": "$", "⠈⠇": "£", "⠈⠑": "€", "⠘⠎": "§", "⠘⠏": "¶",
+}
+SMALL = LETTERS | {"⠘⠌⠑": "é"}
+PRINT = SIGNS | SMALL | {"⠠" + cells: letter.upper() for cells, letter in SMALL.items()}
+
+# English braille has one sign for both of each pair, so no reader can tell them apart.
+FEELS_LIKE = str.maketrans("“’—", "?'–")
+
+TERMS = [
+    "$3,600,000", "6.5%", "§ 2.1(b)", "§§ 4a-4j", "¶ 12(c)(iv)", "£1,250.75", "€0.05", ".5%", "1/3",
+    "10b-5", "3.a", "7,b", "5A", "2nd", "4.e.1", "1, 2, a", "9:30", "2027-01-08", "[#17]", "2+2=4*1",
+    "A&B's", "‘É’", '"net"', "“café”", "ann@b2b.example", "2019–20", "due—now!", "why?;",
+    "THE QUICK BROWN FOX JUMPS OVER A LAZY DOG", "the quick brown fox jumps over a lazy dog",
+]
+
+
+def in_print(line):
+    """Reads cells by the rules of English braille, and fails at any that mean nothing."""
+    text = ""
+    while line:
+        if number := re.match("⠼([⠁⠃⠉⠙⠑⠋⠛⠓⠊⠚][⠁⠃⠉⠙⠑⠋⠛⠓⠊⠚⠂⠲]*)(⠰(?=[⠁⠃⠉⠙⠑⠋⠛⠓⠊⠚]))?", line):
+            cells = number[0]
+            text += "".join((DIGITS | SIGNS)[cell] for cell in number[1])
+            assert not line.startswith("⠼", len(cells)), "one number that reads as two"
+        else:
+            (cells,) = filter(line.startswith, PRINT)
+            text += PRINT[cells]
+        line = line[len(cells):]
+    return text
 
 
 def decode(dots, left, top):
@@ -28,10 +64,7 @@ def decode(dots, left, top):
         down = round((y - top) * 100) - 75
         assert radius == 0.75 and index >= 0 and across in (0, 250) and down in (0, 250, 500)
         cells[index] = cells.get(index, 0) | 1 << (across // 250 * 3 + down // 250)
-    line = "".join(chr(0x2800 + cells.get(index, 0)) for index in range(max(cells) + 1))
-    line = re.sub("⠼([⠁⠃⠉⠙⠑⠋⠛⠓⠊⠚]+)⠰?", lambda m: "".join(map(DIGITS.get, m[1])), line)
-    line = "".join(LETTERS.get(cell, cell) for cell in line)
-    return re.sub("⠠(.)", lambda m: m[1].upper(), line)
+    return in_print("".join(chr(0x2800 + cells.get(index, 0)) for index in range(max(cells) + 1)))
 
 
 def capsules(element):
@@ -150,32 +183,50 @@ def read_sheet(figures):
     return [box_key(box) for box in boxes], lines
 
 
-def draw(party_count, obligation_count, paper):
-    """Makes up a deal, and runs the program on it."""
+def made_up(party_count, obligation_count):
+    """Returns a deal's title, parties and obligations. The terms fall anywhere on a line."""
     chance = random.Random(party_count)
     names = [f"{chance.choice(['Acme', 'Blue Fund', 'Zed'])} {n}a" for n in range(party_count)]
     owed = [
         (*chance.sample(names, 2), chance.choice(["unchanged", "changed", "added", "removed"]),
-         f"Pay {n} " + "and then some more " * chance.randrange(5) + "at closing.")
+         f"Pay {n} " + "and then some more " * chance.randrange(5)
+         + f"{TERMS[n % len(TERMS)]} at closing ({chance.choice(TERMS)}).")
         for n in range(obligation_count)
     ]
+    return "Draft 2.1(b)", names, owed
+
+
+def example():
+    text = (EXAMPLES / "harbor-mill.deal").read_text("utf-8")
+    owed = re.findall(r"^(\w+): (.+) -> (.+?): (.+)", text, re.M)
+    return (
+        re.search("^title: (.+)", text, re.M)[1],
+        re.findall("^party: (.+)", text, re.M),
+        [(a, b, revision, what) for revision, a, b, what in owed],
+    )
+
+
+def draw(deal, paper):
+    title, names, owed = deal
     Path("deal").write_text(
-        "".join(f"party: {name}\n" for name in names)
-        + "".join(f"{revision}: {a} -> {b}: {text}\n" for a, b, revision, text in owed)
+        f"title: {title}\n"
+        + "".join(f"party: {name}\n" for name in names)
+        + "".join(f"{revision}: {a} -> {b}: {text}\n" for a, b, revision, text in owed),
+        "utf-8",
     )
     command = [os.environ["PROGRAM"], "deal", "-b", TABLE, "-o", "pages", "--paper", paper]
     subprocess.run(command, check=True, stdout=subprocess.DEVNULL)
-    return names, owed
 
 
-def check(party_count, obligation_count, paper):
-    names, owed = draw(party_count, obligation_count, paper)
+def check(deal, paper):
+    title, names, owed = deal
+    draw(deal, paper)
     paths = sorted(Path("pages").iterdir())
     key_count = sum(path.name.startswith("key") for path in paths)
     entries, meanings = read_key(paths[:key_count])
 
-    keys = [entry.split()[0] for entry in entries[1:1 + party_count]]
-    assert len(set(keys)) == party_count
+    keys = [entry.split()[0] for entry in entries[2:2 + len(names)]]
+    assert len(set(keys)) == len(names)
     key_of = dict(zip(names, keys))
 
     sheets_of, found = {key: [] for key in keys}, []
@@ -193,22 +244,33 @@ def check(party_count, obligation_count, paper):
         (n, key_of[a], key_of[b], revision) for n, (a, b, revision, _) in enumerate(owed, 1)
     ]
     assert entries == [
+        title,
         "parties",
         *(f"{key} {name} on sheet{'s' * (len(sheets_of[key]) > 1)} {' '.join(sheets_of[key])}"
           for name, key in key_of.items()),
         "lines",
         "an arrow points to the party that is owed",
         "obligations",
-        *(f"{n} {a} to {b} {revision} sheet {sheet} {owed[n - 1][3]}"
+        *(f"{n} {a} to {b} {revision} sheet {sheet} {owed[n - 1][3].translate(FEELS_LIKE)}"
           for n, a, b, revision, sheet in found),
     ]
 
 
 for paper in ["braille", "letter", "tabloid", "a4", "a3"]:
-    check(2, 11, paper)
-    check(9, 30, paper)
-check(700, 120, "braille")  # It has keys of three letters, and many parties with no obligations.
+    check(example(), paper)
+    check(made_up(2, 11), paper)
+    check(made_up(9, len(TERMS)), paper)
+
+# This has keys of three letters, and many parties with no obligations.
+check(made_up(700, 120), "braille")
+
+# An amount that's longer than a line still reads as digits, on whichever side of a comma it's cut.
+for lead in ["", "1", "12", "123"]:
+    amount = f"${lead}4" + ",567,890" * 6 + ".25(a)"
+    draw((amount, ["Ann"], []), "a4")
+    felt = read_key([Path("pages/key-1.svg")])[0][0]
+    assert " " in felt and felt.replace(" ", "") == amount
 
 # Far beyond any real deal, the program still finishes, and draws an arrow for each obligation.
-draw(1000, 5000, "braille")
-assert sum(path.read_text().count("<polygon") for path in Path("pages").glob("sheet*")) == 5000
+draw(made_up(1000, 5000), "braille")
+assert sum(path.read_bytes().count(b"<polygon") for path in Path("pages").glob("sheet*")) == 5000
