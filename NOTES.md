@@ -36,4 +36,6 @@
   letter if there's no such sign.
 - A table is refused if a letter from a to z takes more than one cell, if any two of those letters
   and the digits would feel the same, or if it has a number sign but no letter sign.
+- A table is also refused if a character would feel like a digit beside a number, as when 6.5 would
+  read as 645.
 - A heading, a number or a character that's too wide for the paper is refused.

@@ -21,6 +21,7 @@ pub fn Table.parse(text: Str) -> Table {
   var table = Table { characters: Map(), signs: Map() }
   for line in source.lines(text) { table.add_entry(line) }
   table.check_alphabet()
+  table.check_amounts()
   table
 }
 
@@ -88,6 +89,19 @@ fn Table.check_alphabet(self) {
     }
 
     meanings[cells] = character
+  }
+}
+
+// Refuses a table with which an amount could be misread, such as 6.5 for 645.
+fn Table.check_amounts(self) {
+  for character, _ in @characters {
+    for digit in digits.chars {
+      for (one, other) in [("1{character}", "1{digit}"), ("{character}1", "{digit}1")] {
+        if one != other and @translate(one) == @translate(other) {
+          fail Mistake { message: "{character} and {digit} would feel the same in a number" }
+        }
+      }
+    }
   }
 }
 

@@ -66,3 +66,22 @@ test "a table that could confuse keys or numbers is refused" {
   expect refusal(english_text.replace("letter 56", ""))
     == "0: a number sign needs a letter sign too, to tell 4a from 41"
 }
+
+test "a table with which 6.5 would feel like 645 is refused" {
+  expect refusal(english_text.replace("4 145", "4 256"))
+    == "0: . and 4 would feel the same in a number"
+  expect refusal(english_text.replace("1 1\n", "1 2\n"))
+    == "0: , and 1 would feel the same in a number"
+
+  // The letter sign sets any other character apart from the digits before it.
+  expect refusal(english_text.replace("2 12", "2 23")) == "accepted"
+}
+
+test "with no number sign, no other character may have a digit's cell" {
+  alphabet = english_text.lines().filter(line => line.get(0) is some('a'..='z') and line[1] == ' ')
+  own_digits = "1 16\n2 126\n3 146\n4 1456\n5 156\n6 1246\n7 12456\n8 1256\n9 246\n0 346"
+  table = "{alphabet.join("\n")}\n{own_digits}"
+  expect refusal("{table}\n$ 4") == "accepted"
+  expect refusal("{table}\n$ 1246\n{each("", "letter 56")}")
+    == "0: $ and 6 would feel the same in a number"
+}
