@@ -2,28 +2,92 @@
 import ./braille
 import ./source { Mistake }
 
+// A text without its white space, which is all that wrapping may change.
+pub spec fn unspaced(text: [u8]) -> List<u8> { text.filter(byte => not byte.is_space()) }
+
+pub spec fn all_unspaced(lines: [Text]) -> List<u8> { lines.flat_map(line => unspaced(line)) }
+
+// How the lines read, when the end of each is taken for a space.
+spec fn read_on(lines: [Text]) -> List<u8> { lines.flat_map(line => line.bytes + [' ']) }
+
+spec fn spaced(words: [List<u8>]) -> List<u8> { words.flat_map(word => word + [' ']) }
+
+pub spec fn fits(print: Str, table: braille.Table, max_cells: Int) -> Bool {
+  table.translate(print) returns _ and table.translate(print).size <= max_cells
+}
+
 // Each line is translated by itself, so a number that's cut in two gets its number sign again.
 pub fn wrap(text: Str, table: braille.Table, max_cells: Int) -> List<Text> {
+  claim if succeeds { all_unspaced(result) == unspaced(text) }
+  claim if succeeds {
+    every line in result { fits(line, table, max_cells) }
+  }
+
+  // No amount is cut in two, or run into the next word, if each word fits on a line.
+  spec words_fit = every word in text.words() { fits(word, table, max_cells) }
+  claim if succeeds and words_fit { read_on(result) == spaced(text.word_list()) }
+
+  proof words_have_all(text)
   var lines = List<Text>()
   for word in text.words() {
-    for piece in pieces(word, table, max_cells) {
-      if edit lines.last() is some(line) and table.translate("{line} {piece}").size <= max_cells {
-        line.add(" {piece}")
-      } else {
-        lines.push(piece)
-      }
+    invariant all_unspaced(lines) + _rest.remaining().flat_map(each => unspaced(each))
+      == unspaced(text)
+    invariant every line in lines { fits(line, table, max_cells) }
+    invariant if words_fit {
+      read_on(lines) + spaced(_rest.remaining()) == spaced(text.word_list())
+    }
+
+    spec before = lines
+    word_pieces = pieces(word, table, max_cells)
+    for at, piece in word_pieces {
+      invariant all_unspaced(lines) == all_unspaced(before) + all_unspaced(word_pieces[..at])
+      invariant read_on(lines) == read_on(before) + read_on(word_pieces[..at])
+      invariant every line in lines { fits(line, table, max_cells) }
+
+      add_piece(edit lines, piece, table, max_cells)
     }
   }
 
   lines
 }
 
+fn add_piece(edit lines: List<Text>, piece: Str, table: braille.Table, max_cells: Int) {
+  proved require fits(piece, table, max_cells), every line in lines { fits(line, table, max_cells) }
+  claim every line in lines { fits(line, table, max_cells) }
+  claim all_unspaced(lines) == all_unspaced(old lines) + unspaced(piece)
+  claim read_on(lines) == read_on(old lines) + piece.bytes + [' ']
+
+  if lines.pop() is some(line) {
+    longer = "{line} {piece}"
+    if table.translate(longer).size <= max_cells {
+      lines.push(longer)
+      return
+    }
+
+    lines.push(line)
+  }
+
+  lines.push(piece)
+}
+
 // Cuts a word only if it's longer than a whole line.
 fn pieces(word: Str, table: braille.Table, max_cells: Int) -> List<Text> {
+  require not word.is_empty()
+  claim if succeeds { all_unspaced(result) == unspaced(word) }
+  claim if succeeds {
+    every piece in result { fits(piece, table, max_cells) }
+  }
+
+  claim if fits(word, table, max_cells) { succeeds and result == [word] }
+
   if table.translate(word).size <= max_cells { return [word] }
 
   var found = List<Text>(), piece = ""
   for character in word.chars {
+    invariant all_unspaced(found) + unspaced(piece) + unspaced(_rest) == unspaced(word)
+    invariant every each in found { fits(each, table, max_cells) }
+    invariant (piece == "" and _rest == word) or fits(piece, table, max_cells)
+
     if table.translate("{character}").size > max_cells {
       fail Mistake { message: "the braille for {character} is too wide for the paper" }
     }
@@ -36,4 +100,17 @@ fn pieces(word: Str, table: braille.Table, max_cells: Int) -> List<Text> {
   }
 
   found + [piece]
+}
+
+proof fn words_have_all(text: [u8]) {
+  decreases text.size
+  claim text.word_list().flat_map(word => unspaced(word)) == unspaced(text)
+
+  start = text.word_start(0)
+  filter_none(text[..start], byte => not byte.is_space())
+  if start < text.size {
+    end = text.word_end(start + 1)
+    words_have_all(text[end..])
+    prove text == text[..start] + text[start..end] + text[end..]
+  }
 }
