@@ -12,6 +12,7 @@
 ## Rules that must always hold
 1. The braille is always full size, and has clear paper around it.
 2. No line crosses another, and there's room for my fingertip between any two separate things.
+   A line never comes back to itself, and only comes near its own boxes where it starts and ends.
 3. Each party has one key, which feels like no other party's and is the same on every sheet.
 4. Every obligation is on exactly one sheet. Its line runs from the party that owes to the party that
    is owed, in the texture of its revision.

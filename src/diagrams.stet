@@ -1,13 +1,13 @@
 // Turns a laid-out sheet into raised figures.
+import ./courses { Course }
 import ./deals { Deal, Revision }
 import ./geometry { Point }
-import ./grids { Seat, reach }
+import ./grids { Seat }
 import ./keys { Key }
 import ./layout { Line, Sheet }
 import ./marks { Mark, Writing, arrow_length, braille_height, braille_width }
 import ./pages { Figure }
 import ./braille
-import ./routes
 import ./textures
 
 const outline_radius = 8
@@ -22,7 +22,7 @@ pub fn label_widths(deal: Deal, table: braille.Table) -> List<Int> {
 pub fn figures(sheet: Sheet, deal: Deal, party_keys: [Key], table: braille.Table) -> List<Figure> {
   boxes = sheet.boxes.map((party, seat) => {
     Figure {
-      role: :party(party),
+      role: :party(party, seat.outline()),
       description: deal.parties[party],
       marks: box(seat, party_keys[party]),
     }
@@ -53,25 +53,20 @@ fn line_figure(line: Line, deal: Deal, table: braille.Table) -> Figure {
   corner = Point { x: line.route.label.left, y: line.route.label.top }
   label = marks.write(print, corner, table)
   Figure {
-    role: :line(obligation.from, obligation.to),
+    role: :line(obligation.from, obligation.to, line.route.course),
     description: "{print} {obligation.revision.name}: {obligation.text}",
-    marks: arrow_through(line.route.nodes, obligation.revision) + [label],
+    marks: arrow_along(line.route.course, obligation.revision) + [label],
   }
 }
 
-// The line starts on the outline of its first box, and ends in an arrowhead.
-fn arrow_through(nodes: [Point], revision: Revision) -> List<Mark> {
-  (tip, heading) = routes.arrow(nodes)
-  var shapes = List<Mark>(), start = nodes[0].moved(nodes[0].direction_to(nodes[1]), reach)
-  for index in 1..nodes.size - 1 {
-    node = nodes[index]
-    if nodes[index - 1].direction_to(node) != node.direction_to(nodes[index + 1]) {
-      shapes.append(textures.run(revision, start, node))
-      start = node
-    }
+fn arrow_along(course: Course, revision: Revision) -> List<Mark> {
+  var shapes = List<Mark>()
+  for leg in course.legs[..course.legs.size - 1] {
+    shapes.append(textures.run(revision, leg.from, leg.to))
   }
 
-  shapes.append(textures.run(revision, start, tip.moved(heading, -arrow_length)))
-  shapes.push(:arrowhead(tip, heading))
+  last = course.last_leg()
+  shapes.append(textures.run(revision, last.from, last.to.moved(last.heading(), -arrow_length)))
+  shapes.push(course.arrowhead())
   shapes
 }

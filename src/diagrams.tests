@@ -34,7 +34,7 @@ test "a party has the same key on every sheet" {
   deal = everyone_owes_everyone(6)
   party_keys = keys.invent(deal.parties, english())
   for figure in drawn(deal, :a4, party_keys).flat_map(sheet => sheet) {
-    if figure.role is :party(party) {
+    if figure.role is :party(party, _) {
       expect braille_in(figure) == [shown(party_keys[party].cells)]
     }
   }
@@ -43,6 +43,6 @@ test "a party has the same key on every sheet" {
 test "a line has its obligation's number" {
   deal = deal_of([Debt { from: 1, to: 0, revision: :changed }])
   lines = drawn(deal, :a4, keys.invent(deal.parties, english()))[0]
-    .filter(figure => figure.role == :line(1, 0))
+    .filter(figure => figure.role is :line(1, 0, _))
   expect lines.map(line => braille_in(line)) == [["⠼⠁"]]
 }

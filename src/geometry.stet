@@ -1,5 +1,8 @@
 // Every length in the program is in tenths of a millimeter, from the page's top left corner.
 
+// The clear paper between separate things.
+pub const fingertip = 100
+
 pub data Point { x: Int, y: Int }
 
 pub fn Point.moved(self, direction: Direction, length: Int) -> Point {
@@ -63,6 +66,16 @@ pub fn Rect.has(self, point: Point) -> Bool {
 
 pub fn Rect.covers(self, other: Rect) -> Bool {
   @left <= other.left and other.right <= @right and @top <= other.top and other.bottom <= @bottom
+}
+
+// Returns true if the point is straight out from one side, and exactly `gap` from it.
+pub fn Rect.faces(self, point: Point, side: Direction, gap: Int) -> Bool {
+  match side {
+    :east => point.x - gap == @right and @top <= point.y <= @bottom
+    :south => point.y - gap == @bottom and @left <= point.x <= @right
+    :west => point.x + gap == @left and @top <= point.y <= @bottom
+    :north => point.y + gap == @top and @left <= point.x <= @right
+  }
 }
 
 // Returns true if a strip of paper `gap` wide runs between the two.

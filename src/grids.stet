@@ -1,7 +1,7 @@
 // The grid that a sheet is laid out on. Each node belongs to one thing at most, whose ink stays
 // within `reach` of its nodes and the steps between them. That leaves a fingertip between things.
-import ./geometry { Direction, Point, Rect, between }
-import ./pages { Paper, fingertip }
+import ./geometry { Direction, Point, Rect, between, fingertip }
+import ./pages { Paper }
 
 pub const reach = 40
 pub const pitch = fingertip + 2 * reach

@@ -1,7 +1,8 @@
 // Shares a deal's obligations among as many sheets as they need.
 import ./deals { Deal, Obligation }
+import ./geometry { fingertip }
 import ./grids { Grid, Seat }
-import ./pages { Paper, fingertip }
+import ./pages { Paper }
 import ./routes { Route }
 import ./seating { Seating }
 import ./source { Mistake }

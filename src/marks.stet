@@ -88,6 +88,8 @@ pub fn barbs(tip: Point, heading: Direction) -> (Point, Point) {
   (base.moved(side, arrow_half_width), base.moved(side, -arrow_half_width))
 }
 
+pub fn Mark.is_braille(self) -> Bool { self is :writing(_) }
+
 // A rectangle that holds all of the mark's ink.
 pub fn Mark.bounds(self) -> Rect {
   match self {

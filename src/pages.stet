@@ -1,9 +1,9 @@
 // A page that's fit to be read by touch. Only `Page.new` can make one, and only a Page is printed.
-import ./geometry { Rect }
+import ./courses { Course }
+import ./geometry { Rect, fingertip }
 import ./marks { Mark, braille_height }
 
-// The clear paper between separate things, and around braille.
-pub const fingertip = 100
+// The clear paper around braille.
 pub const braille_clearance = 30
 
 const margin = 125
@@ -26,54 +26,53 @@ pub fn Paper.body(self) -> Rect {
 }
 
 // Parties are named by their positions in the deal.
-pub type Role = party(Size) | line(from: Size, to: Size) | text
+pub type Role = party(Size, outline: Rect) | line(from: Size, to: Size, Course) | text
 
 // One thing that a finger explores, such as a box with its key, or a line with its number.
 pub data Figure { role: Role, description: Text, marks: List<Mark> }
 
-// Only a line and a box at one of its ends may come close.
-fn are_joined(a: Role, b: Role) -> Bool {
-  match (a, b) {
-    (:line(from, to), :party(party)) | (:party(party), :line(from, to)) => {
-      party == from or party == to
-    }
-    else => false
+// A box's ink is within its outline, and a line's follows its course.
+fn Role.allows(self, mark: Mark) -> Bool {
+  match self {
+    :party(_, outline) => outline.covers(mark.bounds())
+    :line(_, _, course) => mark.is_braille() or course.covers(mark.bounds())
+    :text => true
   }
 }
 
-// A mark's bounds, with what decides how much room it needs.
-data Footprint { figure: Size, role: Role, is_braille: Bool, bounds: Rect }
-
-fn footprints(figures: [Figure]) -> List<Footprint> {
-  var found = List<Footprint>()
-  for index, figure in figures {
-    for mark in figure.marks {
-      is_braille = mark is :writing(_)
-      found.push(Footprint { figure: index, role: figure.role, is_braille, bounds: mark.bounds() })
-    }
-  }
-
-  found
+fn spare_braille(a: Mark, b: Mark) -> Bool {
+  not (a.is_braille() or b.is_braille()) or a.bounds().is_apart_from(b.bounds(), braille_clearance)
 }
 
-fn leave_room(a: Footprint, b: Footprint) -> Bool {
-  if a.figure != b.figure and not are_joined(a.role, b.role) {
-    a.bounds.is_apart_from(b.bounds, fingertip)
-  } else if a.is_braille or b.is_braille {
-    a.bounds.is_apart_from(b.bounds, braille_clearance)
-  } else {
-    true
-  }
+fn Figure.is_sound(self, paper: Paper) -> Bool {
+  if @role is :line(_, _, course) and not course.is_simple() { return false }
+  @marks.all(mark => paper.printable().covers(mark.bounds()) and @role.allows(mark))
+    and every i in 0..@marks.size {
+      every j in 0..i { spare_braille(@marks[i], @marks[j]) }
+    }
+}
+
+fn Figure.is_clear_of(self, area: Rect) -> Bool {
+  @marks.all(mark => mark.bounds().is_apart_from(area, fingertip))
+}
+
+// Only a line and a box at one of its ends may come close, and only where the line starts or ends.
+fn are_joined(line: Figure, box: Figure) -> Bool {
+  :line(from, to, course) = line.role else return false
+  :party(party, outline) = box.role else return false
+  ((party == from and course.leaves(outline)) or (party == to and course.reaches(outline)))
+    and line.marks.all(mark => not mark.is_braille() or box.is_clear_of(mark.bounds()))
+    and line.marks.all(mark => box.marks.all(other => spare_braille(mark, other)))
+}
+
+fn leave_room(a: Figure, b: Figure) -> Bool {
+  a.marks.all(mark => b.is_clear_of(mark.bounds())) or are_joined(a, b) or are_joined(b, a)
 }
 
 pub fn is_readable(paper: Paper, figures: [Figure]) -> Bool {
-  prints = footprints(figures)
-  for index, print in prints {
-    if not paper.printable().covers(print.bounds) { return false }
-    if not prints[..index].all(earlier => leave_room(print, earlier)) { return false }
+  figures.all(figure => figure.is_sound(paper)) and every i in 0..figures.size {
+    every j in 0..i { leave_room(figures[i], figures[j]) }
   }
-
-  true
 }
 
 pub type Page {

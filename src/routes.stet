@@ -1,4 +1,5 @@
 // Finds a way for one line through the free nodes of a grid, and a place for its number.
+import ./courses { Course, Leg, arrow_gap, line_reach }
 import ./geometry { Direction, Point, Rect, between, clockwise, opposite }
 import ./grids { Grid, Ground, Seat, pitch, reach }
 import ./marks { Mark, braille_height }
@@ -15,24 +16,33 @@ table step_cost(ground: Ground) -> Int? {
 // The shortest path often has no room beside it for a number, where a longer one has.
 const path_attempts = 4
 
-// No texture reaches further than this from the middle of its line.
-pub const line_reach = 20
-
 // Between a line's texture and its number. It's well under a fingertip, so that the number plainly
 // belongs to this line and no other.
 const label_gap = 40
 
-// An arrow stops short of its box, so that its point can be felt.
-const arrow_gap = 25
-
 // `nodes` run from a node of one box to a node of the other. `label` is the place for the number.
-pub data Route { nodes: List<Point>, label: Rect }
+pub data Route { nodes: List<Point>, course: Course, label: Rect }
 
 // Returns the tip and the heading of the arrowhead that ends a line through these nodes.
-pub fn arrow(nodes: [Point]) -> (Point, Direction) {
+fn arrow(nodes: [Point]) -> (Point, Direction) {
   end = nodes[nodes.size - 1]
   heading = nodes[nodes.size - 2].direction_to(end)
   (end.moved(heading, -reach - arrow_gap), heading)
+}
+
+// The line starts on the outline of its first box, and has a leg for each straight run of nodes.
+fn course_of(nodes: [Point]) -> Course {
+  var legs = List<Leg>(), start = nodes[0].moved(nodes[0].direction_to(nodes[1]), reach)
+  for index in 1..nodes.size - 1 {
+    node = nodes[index]
+    if nodes[index - 1].direction_to(node) != node.direction_to(nodes[index + 1]) {
+      legs.push(Leg { from: start, to: node })
+      start = node
+    }
+  }
+
+  (tip, _) = arrow(nodes)
+  Course { legs: legs + [Leg { from: start, to: tip }] }
 }
 
 // Which way into a box wins when two are equally good. The middle of a side leaves the corners for
@@ -53,7 +63,7 @@ pub fn add(
     if place_label(grid, nodes, label_width) is some(label) {
       grid.occupy(nodes)
       grid.occupy(grid.nodes_near(label))
-      return Route { nodes, label }
+      return Route { nodes, course: course_of(nodes), label }
     }
 
     untried.occupy(nodes[1..nodes.size - 1])

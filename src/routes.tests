@@ -1,5 +1,6 @@
+import ./geometry { fingertip }
 import ./marks { braille_width }
-import ./pages { Paper, fingertip }
+import ./pages { Paper }
 
 fn grid_with_every_box(paper: Paper) -> Grid {
   var grid = Grid.new(paper)

@@ -1,6 +1,8 @@
 // Inputs and helpers that several modules' tests share.
 import ./braille
+import ./courses { Course, Leg }
 import ./deals { Deal, Obligation, Revision }
+import ./geometry { Point }
 
 pub const english_text: Str = embed "../examples/english.table"
 
@@ -9,6 +11,13 @@ pub fn english() -> braille.Table { braille.Table.parse(english_text) }
 // Shows cells as Unicode's braille patterns, and a blank cell as a space.
 pub fn shown(cells: [braille.Cell]) -> Text {
   cells.map(cell => "{Char.of(0x2800 + u32(cell)) else '?'}").join("").replace("\u{2800}", " ")
+}
+
+pub fn course_through(corners: [(Int, Int)]) -> Course {
+  points = corners.map(((x, y)) => Point { x, y })
+  Course {
+    legs: List.filled_by(points.size - 1, at => Leg { from: points[at], to: points[at + 1] }),
+  }
 }
 
 // Few enough parties that obligations often share one, and more than fit on most sheets.

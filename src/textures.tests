@@ -1,5 +1,5 @@
 import ./geometry { Direction, between }
-import ./routes { line_reach }
+import ./courses { line_reach }
 
 type Length = Int where 100 <= it <= 4000
 

@@ -161,6 +161,25 @@ def box_key(box):
     return decode(dots, left + 22 - width / 2, top + 9.8)
 
 
+def check_course(shaft, arrowhead, start, end):
+    """Follows a line, which may only come near itself or its boxes where a finger just was."""
+    beats, traveled, last = [], 0, shaft[0][0]
+    for a, b, radius in shaft:
+        count = math.ceil(math.dist(a, b) / 4) or 1
+        points = [tuple(p + (q - p) * n / count for p, q in zip(a, b)) for n in range(count + 1)]
+        for one, other in zip(points, points[1:]):
+            traveled += max(abs(other[0] - last[0]), abs(other[1] - last[1]))
+            beats.append((traveled, [(one, other, radius)]))
+            last = other
+
+    for along, ink in beats:
+        assert along < 17 or gap(ink, start.strokes) >= 10 - ROUNDING, "a line hugs its first box"
+        assert along > traveled - 5 or gap(ink, end.strokes) >= 10 - ROUNDING, "or its second"
+        later = [other for further, (other,) in beats if further > along + 26]
+        later += arrowhead * (traveled > along + 17)
+        assert not later or gap(ink, later) >= 10 - ROUNDING, "a line comes back to itself"
+
+
 def read_sheet(figures):
     """Returns the keys on a sheet, and each line's number, ends and texture."""
     boxes = [figure for figure in figures[1:] if figure.strokes[-1][2] > 0]
@@ -172,6 +191,7 @@ def read_sheet(figures):
         assert all(capsule_gap(*pair) < 4.5 for pair in zip(shaft, shaft[1:])), "a broken line"
         assert gap(shaft[-1:], arrowhead) <= 0, "a loose arrowhead"
         assert 3 <= gap(label, line.strokes) < 9, "a number that isn't beside its line"
+        check_course(shaft, arrowhead, start, end)
         joined |= {(start, line), (end, line)}
         lines.append((decode(label, *top_left(label)), box_key(start), box_key(end), texture(shaft)))
 
