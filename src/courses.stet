@@ -31,6 +31,15 @@ pub fn Course.covers(self, area: Rect) -> Bool {
   @arrowhead().bounds().covers(area) or @legs.any(leg => leg.strip().covers(area))
 }
 
+pub fn Course.is_within(self, area: Rect) -> Bool {
+  area.covers(@arrowhead().bounds()) and @legs.all(leg => area.covers(leg.strip()))
+}
+
+pub fn Course.is_clear_of(self, area: Rect, gap: Int) -> Bool {
+  @arrowhead().bounds().is_apart_from(area, gap)
+    and @legs.all(leg => leg.strip().is_apart_from(area, gap))
+}
+
 // Returns true if a finger can't lose its way. The line is in one piece, and only comes within a
 // fingertip of itself at a corner.
 pub fn Course.is_simple(self) -> Bool {

@@ -1,13 +1,13 @@
 // Turns a laid-out sheet into raised figures.
+import ./braille
 import ./courses { Course }
 import ./deals { Deal, Revision }
 import ./geometry { Point }
 import ./grids { Seat }
 import ./keys { Key }
-import ./layout { Line, Sheet }
 import ./marks { Mark, Writing, arrow_length, braille_height, braille_width }
 import ./pages { Figure }
-import ./braille
+import ./sheets { Line, Sheet }
 import ./textures
 
 const outline_radius = 8

@@ -1,3 +1,4 @@
+import ./layout
 import ./pages { Paper, is_readable }
 import ./samples { Debt, deal_of, english, everyone_owes_everyone, shown }
 

@@ -1,16 +1,11 @@
 // Shares a deal's obligations among as many sheets as they need.
 import ./deals { Deal, Obligation }
-import ./geometry { fingertip }
 import ./grids { Grid, Seat }
 import ./pages { Paper }
-import ./routes { Route }
+import ./routes
 import ./seating { Seating }
+import ./sheets { Line, Sheet }
 import ./source { Mistake }
-
-// `obligation` is a position in the deal.
-pub data Line { obligation: Size, route: Route }
-
-pub data Sheet { boxes: Seating = Seating(), lines: List<Line> = [] }
 
 // `label_widths` has the width of each obligation's number.
 data Job { deal: Deal, paper: Paper, label_widths: List<Int> }
@@ -44,9 +39,9 @@ pub fn lay_out(deal: Deal, paper: Paper, label_widths: [Int]) -> List<Sheet> {
       times_drawn(sheets, n) + times_in(waiting, n) == 1
     }
 
-    Sheet { boxes, lines } = job.next_sheet(waiting, last_seats)
-    for party, seat in boxes { last_seats[party] = seat }
-    sheets.push(Sheet { boxes, lines: take_routed(edit waiting, lines) })
+    sheet = job.next_sheet(edit waiting, last_seats)
+    for party, seat in sheet.boxes { last_seats[party] = seat }
+    sheets.push(sheet)
   }
 
   everyone: List<Size> = List.filled_by(deal.parties.size, party => party)
@@ -54,50 +49,54 @@ pub fn lay_out(deal: Deal, paper: Paper, label_widths: [Int]) -> List<Sheet> {
   sheets
 }
 
-// Takes the obligations that were routed out of `waiting`, and returns their lines in its order.
-fn take_routed(edit waiting: List<Size>, routed: [Line]) -> List<Line> {
-  claim every n: Int {
-    times_on(result, n) + times_in(waiting, n) == times_in(old waiting, n)
-  }
-
-  var lines = List<Line>(), left = List<Size>()
-  for obligation in waiting {
-    if routed.first_where(line => line.obligation == obligation) is some(line) {
-      lines.push(line)
-    } else {
-      left.push(obligation)
+// Returns a sheet with at least one of the waiting obligations, which no longer wait.
+fn Job.next_sheet(self, edit waiting: List<Size>, last_seats: Seating) -> Sheet {
+  claim if succeeds {
+    every n: Int {
+      times_on(result.lines, n) + times_in(waiting, n) == times_in(old waiting, n)
     }
   }
 
-  waiting = left
-  lines
-}
-
-// Returns a sheet with at least one of the waiting obligations.
-fn Job.next_sheet(self, waiting: [Size], last_seats: Seating) -> Sheet {
   seats = Grid.new(@paper).seats()
   obligations = waiting.map(n => @deal.obligations[n])
   parties = seating.choose_parties(obligations, seats.size)
-  boxes = seating.arrange(parties, obligations, seats, last_seats)
-  var lines = @most_lines(boxes, waiting)
-  if not lines.is_empty() { return @sheet_of(boxes, lines) }
+  var sheet = @fill_sheet(seating.arrange(parties, obligations, seats, last_seats), edit waiting)
+  if not sheet.lines.is_empty() { return sheet }
 
-  // A very wide number only fits beside a long line.
-  first = obligations[0]
-  corners: Seating = Map.of_pairs([(first.from, seats[0]), (first.to, seats[seats.size - 1])])
-  lines = @most_lines(corners, waiting)
-  if lines.is_empty() {
+  sheet = @fill_sheet(far_corners(obligations[0], seats), edit waiting)
+  if sheet.lines.is_empty() {
     fail Mistake { message: "the number of obligation {waiting[0] + 1} is too wide for the paper" }
   }
 
-  @sheet_of(corners, lines)
+  sheet
 }
 
-// Leaves out the boxes whose lines all had to wait for another sheet.
-fn Job.sheet_of(self, take boxes: Seating, take lines: List<Line>) -> Sheet {
-  drawn = lines.map(line => @deal.obligations[line.obligation])
-  boxes.retain((party, _) => drawn.any(each => each.from == party or each.to == party))
-  Sheet { boxes, lines }
+// The last resort, since a very wide number only fits beside a long line.
+fn far_corners(obligation: Obligation, seats: [Seat]) -> Seating {
+  Map.of_pairs([(obligation.from, seats[0]), (obligation.to, seats[seats.size - 1])])
+}
+
+// Moves the obligations that can be drawn between these boxes out of `waiting`, and onto a sheet.
+fn Job.fill_sheet(self, boxes: Seating, edit waiting: List<Size>) -> Sheet {
+  claim every n: Int {
+    times_on(result.lines, n) + times_in(waiting, n) == times_in(old waiting, n)
+  }
+
+  routed = @most_lines(boxes, waiting)
+  var sheet = Sheet.new(@paper), left = List<Size>()
+  for party, seat in boxes {
+    // If a box is turned away, so are its lines.
+    if routed.any(line => line.from == party or line.to == party) { _ = sheet.add_box(party, seat) }
+  }
+
+  for obligation in waiting {
+    proposed = routed.first_where(line => line.obligation == obligation)
+    is_drawn = proposed is some(line) and sheet.add_line(line)
+    if not is_drawn { left.push(obligation) }
+  }
+
+  waiting = left
+  sheet
 }
 
 // Returns the waiting obligations between each pair of seated parties, nearest pairs first.
@@ -165,7 +164,7 @@ fn Job.route_relationship(
   for n in relationship {
     Obligation { from, to, .. } = @deal.obligations[n]
     route = routes.add(edit grid, boxes[from], boxes[to], @label_widths[n], preference) else break
-    lines.push(Line { obligation: n, route })
+    lines.push(Line { obligation: n, from, to, route })
   }
 
   lines
@@ -179,21 +178,17 @@ fn add_idle_parties(edit sheets: List<Sheet>, parties: [Size], paper: Paper) {
   var at = 0
   for party in parties {
     loop {
-      if at == sheets.size { sheets.push(Sheet {}) }
-      if seats.first_where(seat => sheets[at].has_room_at(seat)) is some(seat) {
-        sheets[at].boxes[party] = seat
-        break
-      }
-
+      if at == sheets.size { sheets.push(Sheet.new(paper)) }
+      if seat_anywhere(edit sheets[at], party, seats) { break }
       at += 1
     }
   }
 }
 
-fn Sheet.has_room_at(self, seat: Seat) -> Bool {
-  outline = seat.outline()
-  @boxes.all((_, taken) => taken != seat) and @lines.all(line => {
-    not line.route.nodes.any(node => outline.has(node))
-      and line.route.label.is_apart_from(outline, fingertip)
-  })
+fn seat_anywhere(edit sheet: Sheet, party: Size, seats: [Seat]) -> Bool {
+  for seat in seats {
+    if sheet.add_box(party, seat) { return true }
+  }
+
+  false
 }

@@ -14,7 +14,7 @@ fn expect_complete(deal: Deal, sheets: [Sheet]) {
   expect drawn.sorted() == List.filled_by(deal.obligations.size, n => n)
   for party in 0..deal.parties.size { expect sheets.any(sheet => sheet.boxes.has(party)) }
   for sheet in sheets {
-    for Line { obligation, route } in sheet.lines {
+    for Line { obligation, route, .. } in sheet.lines {
       expect sheet.boxes[deal.obligations[obligation].from].outline().has(route.nodes[0])
       expect sheet.boxes[deal.obligations[obligation].to].outline()
         .has(route.nodes[route.nodes.size - 1])
@@ -28,6 +28,37 @@ test "every party has a box, and every obligation one line between the right box
 ) {
   deal = deal_of(owed)
   expect_complete(deal, sheets_for(deal, paper))
+}
+
+type LabelCells = Int where 1 <= it <= 12
+
+// A line that's turned away only waits, so no other test would notice a search that wastes sheets.
+test "a sheet takes every line that the search proposes" (
+  owed: List<Debt>,
+  paper: Paper,
+  label_cells: LabelCells,
+) {
+  deal = deal_of(owed)
+  label_widths = List.filled(deal.obligations.size, braille_width(label_cells))
+  job = Job { deal, paper, label_widths }
+  var boxes = Seating(), waiting: List<Size> = List.filled_by(deal.obligations.size, n => n)
+  for party, seat in Grid.new(paper).seats() { boxes[party] = seat }
+  proposed = job.most_lines(boxes, waiting)
+  expect job.fill_sheet(boxes, edit waiting).lines.size == proposed.size
+}
+
+// A deal is only refused if the last resort fails. Its first line depends on nothing but the paper
+// and the number's width, so these are all the cases.
+test "the last resort has room for any number of up to 12 cells" {
+  job = Job {
+    deal: debts([(0, 1)]),
+    paper: each(Paper.all),
+    label_widths: [braille_width(each(1..=12))],
+  }
+
+  var waiting: List<Size> = [0]
+  boxes = far_corners(job.deal.obligations[0], Grid.new(job.paper).seats())
+  expect job.fill_sheet(boxes, edit waiting).lines.size == 1
 }
 
 test "a ring of four with a diagonal fits on one sheet" {

@@ -5,9 +5,9 @@ import ./deals { Deal, Revision }
 import ./diagrams { number_of }
 import ./geometry { Point }
 import ./keys { Key }
-import ./layout { Sheet }
 import ./marks { Mark, arrow_length, braille_height, cell_pitch, line_pitch }
 import ./pages { Figure, Paper }
+import ./sheets { Sheet }
 import ./textures
 import ./wrapping
 

@@ -1,3 +1,4 @@
+import ./layout
 import ./samples { english }
 
 fn key_for(text: Str, paper: Paper) -> List<Entry> {
