@@ -3,7 +3,10 @@
 // The clear paper between separate things.
 pub const fingertip = 100
 
-pub data Point { x: Int, y: Int }
+// This is far beyond any paper. It's only there so that measuring can't overflow.
+type Coordinate = Int where -(1 << 60) <= it <= 1 << 60
+
+pub data Point { x: Coordinate, y: Coordinate }
 
 pub fn Point.moved(self, direction: Direction, length: Int) -> Point {
   Point { x: @x + direction.dx * length, y: @y + direction.dy * length }
@@ -80,10 +83,10 @@ pub fn Rect.faces(self, point: Point, side: Direction, gap: Int) -> Bool {
 
 // Returns true if a strip of paper `gap` wide runs between the two.
 pub fn Rect.is_apart_from(self, other: Rect, gap: Int) -> Bool {
-  other.left - @right >= gap
-    or @left - other.right >= gap
-    or other.top - @bottom >= gap
-    or @top - other.bottom >= gap
+  i128(other.left) - @right >= gap
+    or i128(@left) - other.right >= gap
+    or i128(other.top) - @bottom >= gap
+    or i128(@top) - other.bottom >= gap
 }
 
 // No point of one is within `gap` of any point of the other, even on a diagonal.

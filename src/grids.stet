@@ -1,6 +1,6 @@
 // The grid that a sheet is laid out on. Each node belongs to one thing at most, whose ink stays
 // within `reach` of its nodes and the steps between them. That leaves a fingertip between things.
-import ./geometry { Direction, Point, Rect, between, fingertip }
+import ./geometry { Direction, Point, Rect, fingertip }
 import ./pages { Paper }
 
 pub const reach = 40
@@ -103,7 +103,12 @@ fn Seat.node(self, column: Int, row: Int) -> Point {
 
 // The outside of the box.
 pub fn Seat.outline(self) -> Rect {
-  between(@corner, @node(box_columns - 1, box_rows - 1)).grown(reach)
+  Rect {
+    left: @corner.x - reach,
+    top: @corner.y - reach,
+    right: @corner.x + (box_columns - 1) * pitch + reach,
+    bottom: @corner.y + (box_rows - 1) * pitch + reach,
+  }
 }
 
 // A way in or out of a box, from one of its own nodes.

@@ -1,6 +1,6 @@
 // The shapes that can be raised on a page.
 import ./braille { Cell }
-import ./geometry { Direction, Point, Rect, between, clockwise }
+import ./geometry { Direction, Point, Rect, between, clockwise, opposite }
 
 // Braille has one size. A mark has no scale, so nothing can shrink it.
 pub const dot_diameter = 15
@@ -17,8 +17,8 @@ pub data Writing { corner: Point, cells: List<Cell>, print: Text }
 
 pub type Mark =
   | writing(Writing)
-  | stroke(from: Point, to: Point, radius: Int)  // Its ends are round.
-  | bead(center: Point, radius: Int)
+  | stroke(from: Point, to: Point, radius: Size)  // Its ends are round.
+  | bead(center: Point, radius: Size)
   | arrowhead(tip: Point, heading: Direction)
 
 pub fn write(print: Str, corner: Point, table: braille.Table) -> Mark {
@@ -96,10 +96,23 @@ pub fn Mark.bounds(self) -> Rect {
     :writing(writing) => writing.bounds()
     :stroke(from, to, radius) => between(from, to).grown(radius)
     :bead(center, radius) => between(center, center).grown(radius)
-    :arrowhead(tip, heading) => {
-      (one, other) = barbs(tip, heading)
-      between(one, other.moved(heading, arrow_length))
+    :arrowhead(tip, heading) => Rect {
+      left: tip.x - arrow_extent(heading, :west),
+      top: tip.y - arrow_extent(heading, :north),
+      right: tip.x + arrow_extent(heading, :east),
+      bottom: tip.y + arrow_extent(heading, :south),
     }
+  }
+}
+
+// How far an arrowhead reaches from its tip, toward one side.
+fn arrow_extent(heading: Direction, side: Direction) -> Int {
+  if side == heading {
+    0
+  } else if side == opposite(heading) {
+    arrow_length
+  } else {
+    arrow_half_width
   }
 }
 

@@ -1,5 +1,4 @@
-import ./geometry { Direction, between }
-import ./courses { line_reach }
+import ./geometry { Direction }
 
 type Length = Int where 100 <= it <= 4000
 
