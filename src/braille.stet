@@ -132,6 +132,10 @@ pub fn describe(characters: [Char]) -> Text {
   characters.map(character => "{character} (U+{Int(character).hex(4).upper_ascii()})").join(", ")
 }
 
+pub spec fn Table.spells(self, text: Str, cells: [Cell]) -> Bool {
+  @translate(text) returns _ and @translate(text) == cells
+}
+
 // Callers have to refuse text with missing characters first, so that none is ever skipped.
 pub fn Table.translate(self, text: Str) -> List<Cell> {
   var output = List<Cell>(), in_number = false

@@ -23,12 +23,31 @@ spec fn times_drawn(sheets: [Sheet], obligation: Int) -> Int {
   sheets.sum(sheet => times_on(sheet.lines, obligation))
 }
 
+// The line has its obligation's parties, and a label of the right size.
+pub spec fn is_true_to(line: Line, deal: Deal, label_widths: [Int]) -> Bool {
+  line.obligation < deal.obligations.size
+    and line.obligation < label_widths.size
+    and line.from == deal.obligations[line.obligation].from
+    and line.to == deal.obligations[line.obligation].to
+    and routes.holds_braille(line.route.label, label_widths[line.obligation])
+}
+
+spec fn Job.asks_for(self, lines: [Line]) -> Bool {
+  every line in lines { is_true_to(line, @deal, @label_widths) }
+}
+
 pub fn lay_out(deal: Deal, paper: Paper, label_widths: [Int]) -> List<Sheet> {
   require label_widths.size == deal.obligations.size
 
   // No obligation is lost, or drawn twice.
   claim if succeeds {
     every n in 0..deal.obligations.size { times_drawn(result, n) == 1 }
+  }
+
+  claim if succeeds {
+    every sheet in result {
+      sheet.paper == paper and every line in sheet.lines { is_true_to(line, deal, label_widths) }
+    }
   }
 
   job = Job { deal, paper, label_widths }
@@ -38,6 +57,8 @@ pub fn lay_out(deal: Deal, paper: Paper, label_widths: [Int]) -> List<Sheet> {
     invariant every n in 0..deal.obligations.size {
       times_drawn(sheets, n) + times_in(waiting, n) == 1
     }
+
+    invariant every sheet in sheets { sheet.paper == paper and job.asks_for(sheet.lines) }
 
     sheet = job.next_sheet(edit waiting, last_seats)
     for party, seat in sheet.boxes { last_seats[party] = seat }
@@ -51,6 +72,7 @@ pub fn lay_out(deal: Deal, paper: Paper, label_widths: [Int]) -> List<Sheet> {
 
 // Returns a sheet with at least one of the waiting obligations, which no longer wait.
 fn Job.next_sheet(self, edit waiting: List<Size>, last_seats: Seating) -> Sheet {
+  claim if succeeds { result.paper == @paper and @asks_for(result.lines) }
   claim if succeeds {
     every n: Int {
       times_on(result.lines, n) + times_in(waiting, n) == times_in(old waiting, n)
@@ -78,6 +100,7 @@ fn far_corners(obligation: Obligation, seats: [Seat]) -> Seating {
 
 // Moves the obligations that can be drawn between these boxes out of `waiting`, and onto a sheet.
 fn Job.fill_sheet(self, boxes: Seating, edit waiting: List<Size>) -> Sheet {
+  claim result.paper == @paper and @asks_for(result.lines)
   claim every n: Int {
     times_on(result.lines, n) + times_in(waiting, n) == times_in(old waiting, n)
   }
@@ -118,6 +141,8 @@ fn Job.relationships(self, boxes: Seating, waiting: [Size]) -> List<List<Size>> 
 
 // If some relationships are shut out, this starts again with those in front.
 fn Job.most_lines(self, boxes: Seating, waiting: [Size]) -> List<Line> {
+  claim @asks_for(result)
+
   var order = @relationships(boxes, waiting), best = List<Line>()
   for _ in 0..attempts {
     lines = @route_in_order(boxes, order)
@@ -132,6 +157,8 @@ fn Job.most_lines(self, boxes: Seating, waiting: [Size]) -> List<Line> {
 // A reader who finds two parties' lines will take them for all that there are. So a relationship
 // moves on whole, unless it didn't even fit when it had the sheet to itself.
 fn Job.route_in_order(self, boxes: Seating, order: [List<Size>]) -> List<Line> {
+  claim @asks_for(result)
+
   var grid = Grid.new(@paper), lines = List<Line>()
   for _, seat in boxes { grid.add_box(seat) }
   for relationship in order {
@@ -160,6 +187,8 @@ fn Job.route_relationship(
   relationship: [Size],
   preference: routes.Preference,
 ) -> List<Line> {
+  claim @asks_for(result)
+
   var lines = List<Line>()
   for n in relationship {
     Obligation { from, to, .. } = @deal.obligations[n]
@@ -173,6 +202,13 @@ fn Job.route_relationship(
 // A party with no obligations gets a box wherever there's a seat to spare.
 fn add_idle_parties(edit sheets: List<Sheet>, parties: [Size], paper: Paper) {
   claim every n: Int { times_drawn(sheets, n) == times_drawn(old sheets, n) }
+  claim every at, sheet in sheets {
+    if at < (old sheets).size {
+      sheet.paper == (old sheets)[at].paper and sheet.lines == (old sheets)[at].lines
+    } else {
+      sheet.paper == paper and sheet.lines.is_empty()
+    }
+  }
 
   seats = Grid.new(paper).seats()
   var at = 0

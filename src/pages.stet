@@ -40,19 +40,29 @@ fn Role.allows(self, mark: Mark) -> Bool {
   }
 }
 
-fn spare_braille(a: Mark, b: Mark) -> Bool {
+pub fn leave_braille_room(a: Mark, b: Mark) -> Bool {
   not (a.is_braille() or b.is_braille()) or a.bounds().is_apart_from(b.bounds(), braille_clearance)
 }
 
-fn Figure.is_sound(self, paper: Paper) -> Bool {
+pub spec fn spares_braille(shapes: [Mark]) -> Bool {
+  every i in 0..shapes.size {
+    every j in 0..i { leave_braille_room(shapes[i], shapes[j]) }
+  }
+}
+
+pub fn Figure.is_sound(self, paper: Paper) -> Bool {
   if @role is :line(_, _, course) and not course.is_simple() { return false }
   @marks.all(mark => paper.printable().covers(mark.bounds()) and @role.allows(mark))
     and every i in 0..@marks.size {
-      every j in 0..i { spare_braille(@marks[i], @marks[j]) }
+      every j in 0..i { leave_braille_room(@marks[i], @marks[j]) }
     }
 }
 
-fn Figure.is_clear_of(self, area: Rect) -> Bool {
+pub spec fn Figure.is_within(self, area: Rect) -> Bool {
+  every mark in @marks { area.covers(mark.bounds()) }
+}
+
+pub fn Figure.is_clear_of(self, area: Rect) -> Bool {
   @marks.all(mark => mark.bounds().is_apart_from(area, fingertip))
 }
 
@@ -62,16 +72,25 @@ fn are_joined(line: Figure, box: Figure) -> Bool {
   :party(party, outline) = box.role else return false
   ((party == from and course.leaves(outline)) or (party == to and course.reaches(outline)))
     and line.marks.all(mark => not mark.is_braille() or box.is_clear_of(mark.bounds()))
-    and line.marks.all(mark => box.marks.all(other => spare_braille(mark, other)))
+    and line.marks.all(mark => box.marks.all(other => leave_braille_room(mark, other)))
 }
 
-fn leave_room(a: Figure, b: Figure) -> Bool {
+pub fn leave_room(a: Figure, b: Figure) -> Bool {
   a.marks.all(mark => b.is_clear_of(mark.bounds())) or are_joined(a, b) or are_joined(b, a)
 }
 
 pub fn is_readable(paper: Paper, figures: [Figure]) -> Bool {
   figures.all(figure => figure.is_sound(paper)) and every i in 0..figures.size {
     every j in 0..i { leave_room(figures[i], figures[j]) }
+  }
+}
+
+// The figures would pass the check, and leave room for a heading.
+pub spec fn is_readable_body(paper: Paper, figures: [Figure]) -> Bool {
+  every i in 0..figures.size {
+    figures[i].is_sound(paper)
+      and figures[i].is_within(paper.body())
+      and every j in 0..i { leave_room(figures[i], figures[j]) }
   }
 }
 

@@ -49,6 +49,10 @@ fn course_of(nodes: [Point]) -> Course {
 // lines to other parties, and a corner leaves room for a second line alongside.
 pub type Preference = middle | corner
 
+pub spec fn holds_braille(label: Rect, width: Int) -> Bool {
+  label.right - label.left == width and label.bottom - label.top == braille_height
+}
+
 // Finds a route and takes its nodes, or leaves the grid alone if there's no room for one.
 pub fn add(
   edit grid: Grid,
@@ -57,6 +61,8 @@ pub fn add(
   label_width: Int,
   preference: Preference = :middle,
 ) -> Route? {
+  claim if result is some(route) { holds_braille(route.label, label_width) }
+
   var untried = copy grid
   for _ in 0..path_attempts {
     nodes = try cheapest_path(untried, from, to, preference)
@@ -137,6 +143,8 @@ fn trace_back(settled: [Visit]) -> List<Point>? {
 // Picks the place beside the line that takes least room from other lines, and then the one nearest
 // to its middle.
 fn place_label(grid: Grid, nodes: [Point], width: Int) -> Rect? {
+  claim if result is some(label) { holds_braille(label, width) }
+
   middle = nodes[(nodes.size - 1) / 2]
   priced = label_places(nodes, width).filter_map(place => {
     (try label_cost(grid, nodes, place), place.center().distance_to(middle), place)
@@ -148,6 +156,8 @@ fn place_label(grid: Grid, nodes: [Point], width: Int) -> Rect? {
 
 // Returns the places on both sides of the line, at each quarter of a step.
 fn label_places(nodes: [Point], width: Int) -> List<Rect> {
+  claim every place in result { holds_braille(place, width) }
+
   offset = line_reach + label_gap
   var places = List<Rect>()
   for index in 1..nodes.size {

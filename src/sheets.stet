@@ -9,12 +9,12 @@ import ./seating { Seating }
 // `obligation` and the two parties are positions in the deal.
 pub data Line { obligation: Size, from: Size, to: Size, route: Route }
 
-pub fn Line.is_sound(self, paper: Paper) -> Bool {
-  Route { course, label, .. } = @route
-  course.is_simple()
-    and course.is_within(paper.body())
-    and paper.body().covers(label)
-    and course.is_clear_of(label, braille_clearance)
+pub fn Line.is_sound(self) -> Bool {
+  @route.course.is_simple() and @route.course.is_clear_of(@route.label, braille_clearance)
+}
+
+pub fn Line.is_within(self, area: Rect) -> Bool {
+  @route.course.is_within(area) and area.covers(@route.label)
 }
 
 pub fn Line.is_clear_of(self, area: Rect) -> Bool {
@@ -49,7 +49,10 @@ pub type Sheet {
     }
   }
   claim every line in @lines {
-    line.is_sound(@paper) and @boxes.has(line.from) and @boxes.has(line.to)
+    line.is_sound()
+      and line.is_within(@paper.body())
+      and @boxes.has(line.from)
+      and @boxes.has(line.to)
   }
   claim every line in @lines {
     every party, seat in @boxes { line.respects(party, seat.outline()) }
@@ -79,7 +82,8 @@ pub fn Sheet.add_box(edit self, party: Size, seat: Seat) -> Bool {
 pub fn Sheet.add_line(edit self, take line: Line) -> Bool {
   claim @lines == if result { old @lines + [old line] } else { old @lines }
 
-  has_room = line.is_sound(@paper)
+  has_room = line.is_sound()
+    and line.is_within(@paper.body())
     and @boxes.all((party, seat) => line.respects(party, seat.outline()))
     and @lines.all(other => line.is_apart_from(other))
   if not (@boxes.has(line.from) and @boxes.has(line.to) and has_room) { return false }
