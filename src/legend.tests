@@ -76,3 +76,16 @@ test "wherever the pages break, they're readable and have every word" (
 
   expect on_pages == in_print
 }
+
+test "a sample has its clearances wherever it falls, even at the top of a page" {
+  key = List.filled(each(0..3), Entry.item("filler", "")) + List.filled(30, Entry.sample(:added))
+  for page in figures(key, english(), :a4) {
+    expect pages.is_readable(:a4, [page])
+    expect page.marks.all(mark => Paper.a4.body().covers(mark.bounds()))
+  }
+}
+
+// Every table has one cell for each of these letters, so these are all the cases.
+test "each revision's name fits beside its sample, on every paper" {
+  expect figures([:sample(each(Revision.all))], english(), each(Paper.all)).size == 1
+}

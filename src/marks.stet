@@ -25,6 +25,11 @@ pub fn write(print: Str, corner: Point, table: braille.Table) -> Mark {
   :writing(Writing { corner, cells: table.translate(print), print })
 }
 
+// Any braille in the mark is the table's translation of its print.
+pub spec fn Mark.is_spelled_by(self, table: braille.Table) -> Bool {
+  if self is :writing(writing) { table.spells(writing.print, writing.cells) } else { true }
+}
+
 pub fn braille_width(cell_count: Int) -> Int {
   (cell_count - 1) * cell_pitch + dot_pitch + dot_diameter
 }
