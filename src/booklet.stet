@@ -7,7 +7,7 @@ import ./keys
 import ./layout
 import ./legend
 import ./marks
-import ./pages { Figure, Page, Paper }
+import ./pages { Figure, Page, Paper, is_readable_body }
 import ./source { Mistake }
 
 // The names sort in reading order too.
@@ -37,18 +37,29 @@ pub fn make(deal: Deal, table: braille.Table, paper: Paper) -> Booklet {
 
 // Gives each page a heading such as "sheet 2 of 3", so that a missing page is noticed.
 fn numbered(part: Part, bodies: [List<Figure>], table: braille.Table, paper: Paper) -> List<Leaf> {
-  area = paper.printable()
-  List.filled_by(bodies.size, index => {
-    title = "{part.name} {index + 1} of {bodies.size}"
-    mark = marks.write(title, Point { x: area.left, y: area.top }, table)
-    if not area.covers(mark.bounds()) {
-      fail Mistake { message: "the heading \"{title}\" is too wide for the paper" }
-    }
+  proved require every body in bodies { is_readable_body(paper, body) }
 
-    heading = Figure { role: :text, description: title, marks: [mark] }
+  var leaves = List<Leaf>()
+  for index, body in bodies {
+    title = "{part.name} {index + 1} of {bodies.size}"
     file_name = "{part.name}-{(index + 1).zero_pad("{bodies.size}".size)}.svg"
-    Leaf { file_name, page: Page.new(paper, title, [heading] + bodies[index]) }
-  })
+    leaves.push(Leaf { file_name, page: headed(title, body, table, paper) })
+  }
+
+  leaves
+}
+
+fn headed(title: Str, body: [Figure], table: braille.Table, paper: Paper) -> Page {
+  proved require is_readable_body(paper, body)
+
+  area = paper.printable()
+  mark = marks.write(title, Point { x: area.left, y: area.top }, table)
+  if not area.covers(mark.bounds()) {
+    fail Mistake { message: "the heading \"{title}\" is too wide for the paper" }
+  }
+
+  heading = Figure { role: :text, description: title, marks: [mark] }
+  Page.new(paper, title, [heading] + body)
 }
 
 // Returns true for a name that one of our pages could have.

@@ -39,3 +39,17 @@ test "a heading that's too wide is refused, and not shrunk" {
 test "other files aren't taken for pages" {
   expect not is_page_name(each("key.svg", "key-.svg", "key-1.png", "logo-1.svg", "sheet-1-old.svg"))
 }
+
+type SignCells = Int where 1 <= it <= 6
+
+test "wide number signs and long amounts make pages too" (
+  owed: List<Debt>,
+  paper: Paper,
+  sign_cells: SignCells,
+  groups: u8,
+) {
+  sign = List.filled(sign_cells, "3456").join("-")
+  table = braille.Table.parse(english_text.replace("number 3456", "number {sign}"))
+  deal = Deal { ..deal_of(owed.first_items(12)), title: "§ 2.1(b) $1{",000".repeat(groups)}a" }
+  expect make(deal, table, paper).leaves.size >= 2
+}

@@ -102,6 +102,9 @@ pub type Page {
   claim is_readable(@paper, @figures)
 
 pub fn Page.new(paper: Paper, take title: Text, take figures: List<Figure>) -> Page {
+  proved require is_readable(paper, figures)
+
+  // No deal can trip this. It's for tests and builds, which run before the proofs do.
   if not is_readable(paper, figures) { panic("a page was laid out with too little clearance") }
   Page { paper, title, figures }
 }
