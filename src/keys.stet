@@ -13,7 +13,9 @@ pub data Key { print: Text, cells: List<Cell> }
 pub fn invent(names: [Text], table: braille.Table) -> List<Key> {
   claim if succeeds { result.size == names.size }
   claim if succeeds {
-    every key in result { 2 <= key.cells.size <= longest }
+    every key in result {
+      2 <= key.cells.size <= longest and table.spells(key.print, key.cells)
+    }
   }
 
   // Keys are compared as the finger meets them, since a table may give two letters the same cell.

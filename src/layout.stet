@@ -19,16 +19,18 @@ spec fn times_on(lines: [Line], obligation: Int) -> Int {
   lines.count(line => line.obligation == obligation)
 }
 
-spec fn times_drawn(sheets: [Sheet], obligation: Int) -> Int {
+pub spec fn times_drawn(sheets: [Sheet], obligation: Int) -> Int {
   sheets.sum(sheet => times_on(sheet.lines, obligation))
+}
+
+pub spec fn has_box(sheets: [Sheet], party: Size) -> Bool {
+  any sheet in sheets { sheet.boxes.has(party) }
 }
 
 // The line has its obligation's parties, and a label of the right size.
 pub spec fn is_true_to(line: Line, deal: Deal, label_widths: [Int]) -> Bool {
-  line.obligation < deal.obligations.size
+  line.has_parties_from(deal)
     and line.obligation < label_widths.size
-    and line.from == deal.obligations[line.obligation].from
-    and line.to == deal.obligations[line.obligation].to
     and routes.holds_braille(line.route.label, label_widths[line.obligation])
 }
 
@@ -50,6 +52,10 @@ pub fn lay_out(deal: Deal, paper: Paper, label_widths: [Int]) -> List<Sheet> {
     }
   }
 
+  claim if succeeds {
+    every party in 0..deal.parties.size { has_box(result, party) }
+  }
+
   job = Job { deal, paper, label_widths }
   var sheets = List<Sheet>(), last_seats = Seating()
   var waiting: List<Size> = List.filled_by(deal.obligations.size, n => n)
@@ -60,9 +66,15 @@ pub fn lay_out(deal: Deal, paper: Paper, label_widths: [Int]) -> List<Sheet> {
 
     invariant every sheet in sheets { sheet.paper == paper and job.asks_for(sheet.lines) }
 
+    invariant every party, _ in last_seats { has_box(sheets, party) }
+
     sheet = job.next_sheet(edit waiting, last_seats)
-    for party, seat in sheet.boxes { last_seats[party] = seat }
     sheets.push(sheet)
+    for party, seat in sheets[sheets.size - 1].boxes {
+      invariant every seated, _ in last_seats { has_box(sheets, seated) }
+
+      last_seats[party] = seat
+    }
   }
 
   everyone: List<Size> = List.filled_by(deal.parties.size, party => party)
@@ -210,10 +222,25 @@ fn add_idle_parties(edit sheets: List<Sheet>, parties: [Size], paper: Paper) {
     }
   }
 
+  claim every party in parties { has_box(sheets, party) }
+  claim every party: Size {
+    if has_box(old sheets, party) { has_box(sheets, party) }
+  }
+
   seats = Grid.new(paper).seats()
   var at = 0
-  for party in parties {
+  for index, party in parties {
+    invariant every done in parties[..index] { has_box(sheets, done) }
+    invariant every other: Size {
+      if has_box(old sheets, other) { has_box(sheets, other) }
+    }
+
     loop {
+      invariant every done in parties[..index] { has_box(sheets, done) }
+      invariant every other: Size {
+        if has_box(old sheets, other) { has_box(sheets, other) }
+      }
+
       if at == sheets.size { sheets.push(Sheet.new(paper)) }
       if seat_anywhere(edit sheets[at], party, seats) { break }
       at += 1
@@ -222,6 +249,10 @@ fn add_idle_parties(edit sheets: List<Sheet>, parties: [Size], paper: Paper) {
 }
 
 fn seat_anywhere(edit sheet: Sheet, party: Size, seats: [Seat]) -> Bool {
+  claim every other: Size {
+    sheet.boxes.has(other) == (old sheet.boxes.has(other) or (result and other == party))
+  }
+
   for seat in seats {
     if sheet.add_box(party, seat) { return true }
   }

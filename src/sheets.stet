@@ -1,5 +1,6 @@
 // The boxes and lines of one sheet. The layout's search only proposes them. A sheet measures each
 // one, and turns away any that would crowd it, so a slip in the search can't reach a page.
+import ./deals { Deal }
 import ./geometry { Rect, fingertip }
 import ./grids { Seat }
 import ./pages { Paper, braille_clearance }
@@ -8,6 +9,10 @@ import ./seating { Seating }
 
 // `obligation` and the two parties are positions in the deal.
 pub data Line { obligation: Size, from: Size, to: Size, route: Route }
+
+pub spec fn Line.has_parties_from(self, deal: Deal) -> Bool {
+  deal.obligations.get(@obligation) is some(owed) and @from == owed.from and @to == owed.to
+}
 
 pub fn Line.is_sound(self) -> Bool {
   @route.course.is_simple() and @route.course.is_clear_of(@route.label, braille_clearance)
