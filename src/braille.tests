@@ -30,6 +30,11 @@ table Piece | text: Str {
   capital   | "A"
   late      | "z"
   point     | "."
+  comma     | ","
+  dollar    | "$"
+  percent   | "%"
+  section   | "§"
+  bracket   | "("
   space     | " "
 }
 
@@ -37,6 +42,16 @@ test "different texts feel different" (first: List<Piece>, second: List<Piece>) 
   a = first.map(piece => piece.text).join("")
   b = second.map(piece => piece.text).join("")
   expect (in_english(a) == in_english(b)) == (a == b)
+}
+
+// So a key or a number feels the same in the middle of the key's text as it does on a sheet.
+test "a word's braille doesn't depend on the words beside it" (
+  first: List<Piece>,
+  second: List<Piece>,
+) {
+  a = first.map(piece => piece.text).join("")
+  b = second.map(piece => piece.text).join("")
+  expect in_english("{a} {b}") == "{in_english(a)} {in_english(b)}"
 }
 
 test "a table may use braille patterns, list its own capitals and have no capital sign" {

@@ -15,39 +15,135 @@ import ./wrapping { all_unspaced, unspaced }
 // An entry's first line starts at the margin, and its other lines are indented.
 pub type Entry = heading(Text) | item(head: Text, detail: Text) | sample(Revision)
 
-pub fn entries(deal: Deal, party_keys: [Key], sheets: [Sheet]) -> List<Entry> {
-  var party_sheets = List.filled(deal.parties.size, List<Text>()), line_sheets = Map<Size, Int>()
-  for index, sheet in sheets {
-    for party, _ in sheet.boxes { party_sheets[party].push("{index + 1}") }
-    for line in sheet.lines { line_sheets[line.obligation] = index + 1 }
+spec fn sheet_numbers(sheets: [Sheet], party: Size, count: Int) -> List<Int> {
+  range_list(0, count)
+    .filter(at => sheets.get(at) is some(sheet) and sheet.boxes.has(party))
+    .map(at => at + 1)
+}
+
+// The entry has the party's key and name, and lists just the sheets that have its box.
+spec fn tells_of_party(
+  entry: Entry,
+  party: Size,
+  deal: Deal,
+  party_keys: [Key],
+  sheets: [Sheet],
+) -> Bool {
+  (some(key), some(name)) = (party_keys.get(party), deal.parties.get(party)) else return false
+  numbers = sheet_numbers(sheets, party, sheets.size).map(number => signed_decimal(number))
+  start = if numbers.size == 1 { "on sheet " } else { "on sheets " }
+  entry is :item(head, detail)
+    and head == "{key.print} {name}"
+    and detail.bytes == start.bytes + numbers.join(" ")
+}
+
+// The entry has all of the obligation, and names a sheet that has its line.
+spec fn tells_of_obligation(
+  entry: Entry,
+  n: Size,
+  deal: Deal,
+  party_keys: [Key],
+  sheets: [Sheet],
+) -> Bool {
+  owed = deal.obligations.get(n) else return false
+  (some(from), some(to)) = (party_keys.get(owed.from), party_keys.get(owed.to)) else return false
+  :item(head, detail) = entry else return false
+  detail == owed.text and any at, sheet in sheets {
+    sheet.has_line(n)
+      and head == "{n + 1} {from.print} to {to.print} {owed.revision.name} sheet {at + 1}"
   }
+}
+
+pub spec fn tells_all(key: [Entry], deal: Deal, party_keys: [Key], sheets: [Sheet]) -> Bool {
+  (if deal.title is some(title) { key.first() == :item(title, "") } else { true })
+    and (every party in 0..deal.parties.size {
+      any entry in key { tells_of_party(entry, party, deal, party_keys, sheets) }
+    })
+    and every n in 0..deal.obligations.size {
+      any entry in key { tells_of_obligation(entry, n, deal, party_keys, sheets) }
+    }
+}
+
+pub fn entries(deal: Deal, party_keys: [Key], sheets: [Sheet]) -> List<Entry> {
+  claim tells_all(result, deal, party_keys, sheets)
 
   var found = List<Entry>()
   if deal.title is some(title) { found.push(:item(title, "")) }
   found.push(:heading("parties"))
-  for party, name in deal.parties {
-    noun = if party_sheets[party].size == 1 { "sheet" } else { "sheets" }
-    found.push(
-      :item("{party_keys[party].print} {name}", "on {noun} {party_sheets[party].join(" ")}")
-    )
-  }
-
+  found.append(party_entries(deal, party_keys, sheets))
   if deal.obligations.is_empty() { return found }
 
   found.push(:heading("lines"))
   found.push(:item("an arrow points to the party that is owed", ""))
-  for revision in Revision.all {
-    if deal.obligations.any(each => each.revision == revision) { found.push(:sample(revision)) }
-  }
+  in_use = Revision.all.filter(revision => deal.obligations.any(each => each.revision == revision))
+  found.append(in_use.map(revision => Entry.sample(revision)))
 
   found.push(:heading("obligations"))
-  for n, obligation in deal.obligations {
-    ends = "{party_keys[obligation.from].print} to {party_keys[obligation.to].print}"
-    head = "{number_of(n)} {ends} {obligation.revision.name} sheet {line_sheets[n]}"
-    found.push(:item(head, obligation.text))
+  found + obligation_entries(deal, party_keys, sheets)
+}
+
+fn party_entries(deal: Deal, party_keys: [Key], sheets: [Sheet]) -> List<Entry> {
+  claim result.size == deal.parties.size
+  claim every party, entry in result { tells_of_party(entry, party, deal, party_keys, sheets) }
+
+  numbers = party_sheets(deal.parties.size, sheets)
+  List.filled_by(deal.parties.size, party => {
+    Entry.item("{party_keys[party].print} {deal.parties[party]}", on_sheets(numbers[party]))
+  })
+}
+
+fn on_sheets(numbers: [Int]) -> Text {
+  spec start = if numbers.size == 1 { "on sheet " } else { "on sheets " }
+  claim result.bytes == start.bytes + numbers.map(number => signed_decimal(number)).join(" ")
+
+  noun = if numbers.size == 1 { "sheet" } else { "sheets" }
+  "on {noun} {numbers.map(number => "{number}").join(" ")}"
+}
+
+fn party_sheets(party_count: Size, sheets: [Sheet]) -> List<List<Int>> {
+  claim result.size == party_count
+  claim every party, numbers in result { numbers == sheet_numbers(sheets, party, sheets.size) }
+
+  var found = List.filled(party_count, List<Int>())
+  for at, sheet in sheets {
+    invariant found.size == party_count
+    invariant every party, numbers in found { numbers == sheet_numbers(sheets, party, at) }
+
+    for seated, _ in sheet.boxes {
+      invariant found.size == party_count
+      invariant every party, numbers in found {
+        numbers == sheet_numbers(sheets, party, if _rest.has(party) { at } else { at + 1 })
+      }
+
+      found[seated].push(at + 1)
+    }
   }
 
   found
+}
+
+fn obligation_entries(deal: Deal, party_keys: [Key], sheets: [Sheet]) -> List<Entry> {
+  claim result.size == deal.obligations.size
+  claim every n, entry in result { tells_of_obligation(entry, n, deal, party_keys, sheets) }
+
+  positions = line_sheets(sheets)
+  List.filled_by(deal.obligations.size, n => {
+    owed = deal.obligations[n]
+    ends = "{party_keys[owed.from].print} to {party_keys[owed.to].print}"
+    Entry.item("{number_of(n)} {ends} {owed.revision.name} sheet {positions[n] + 1}", owed.text)
+  })
+}
+
+// Returns the position of each obligation's sheet.
+fn line_sheets(sheets: [Sheet]) -> Map<Size, Size> {
+  claim every n, at in result { at < sheets.size and sheets[at].has_line(n) }
+
+  var positions = Map<Size, Size>()
+  for at, sheet in sheets {
+    for line in sheet.lines { positions[line.obligation] = at }
+  }
+
+  positions
 }
 
 // The same key in print, for the assistant or a screen reader.

@@ -68,6 +68,10 @@ pub type Sheet {
 
 pub fn Sheet.new(paper: Paper) -> Sheet { Sheet { paper } }
 
+pub spec fn Sheet.has_line(self, obligation: Int) -> Bool {
+  any line in @lines { line.obligation == obligation }
+}
+
 // Returns false if the party already has a box, or there's no room for one at the seat.
 pub fn Sheet.add_box(edit self, party: Size, seat: Seat) -> Bool {
   claim every other: Size {
