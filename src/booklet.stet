@@ -3,11 +3,12 @@ import ./braille
 import ./deals { Deal }
 import ./diagrams
 import ./geometry { Point }
-import ./keys
+import ./keys { Key }
 import ./layout
-import ./legend
+import ./legend { Entry }
 import ./marks
 import ./pages { Figure, Page, Paper, is_readable_body }
+import ./sheets { Sheet }
 import ./source { Mistake }
 
 // The names sort in reading order too.
@@ -15,9 +16,67 @@ type Part = key | sheet
 
 pub data Leaf { file_name: Text, page: Page }
 
-pub data Booklet { leaves: List<Leaf>, printed_key: Text }
+// The leaves are what's saved. The rest is what they were made from.
+pub data Booklet {
+  leaves: List<Leaf>,
+  party_keys: List<Key>,
+  sheets: List<Sheet>,
+  key: List<Entry>,
+}
+
+spec fn Leaf.has_heading(self, part: Part, number: Int, count: Int, table: braille.Table) -> Bool {
+  heading = @page.figures.first() else return false
+  [:writing(writing)] = heading.marks else return false
+  writing.print == "{part.name} {number} of {count}" and table.spells(writing.print, writing.cells)
+}
+
+// What's below the heading.
+spec fn Leaf.body(self) -> [Figure] { @page.figures[min(1, @page.figures.size)..] }
+
+spec fn spell_out(leaves: [Leaf], key: [Entry], table: braille.Table) -> Bool {
+  leaves.flat_map(leaf => legend.in_figures(leaf.body())) == legend.in_entries(key)
+    and every at, leaf in leaves {
+      leaf.has_heading(:key, at + 1, leaves.size, table) and every figure in leaf.body() {
+        every mark in figure.marks { mark.is_spelled_by(table) }
+      }
+    }
+}
+
+// The key's pages come first, and then there's a page for each sheet, under its own number.
+spec fn Booklet.has_every_page(self, deal: Deal, table: braille.Table) -> Bool {
+  key_count = @leaves.size - @sheets.size
+  key_count >= 0 and spell_out(@leaves[..key_count], @key, table) and every at, sheet in @sheets {
+    @leaves[key_count + at].has_heading(:sheet, at + 1, @sheets.size, table)
+      and diagrams.shows(@leaves[key_count + at].body(), sheet, deal, @party_keys, table)
+  }
+}
 
 pub fn make(deal: Deal, table: braille.Table, paper: Paper) -> Booklet {
+  claim if succeeds {
+    result.party_keys.size == deal.parties.size and keys.are_distinct(result.party_keys)
+  }
+
+  claim if succeeds {
+    every key in result.party_keys { table.spells(key.print, key.cells) }
+  }
+
+  claim if succeeds {
+    every party in 0..deal.parties.size { layout.has_box(result.sheets, party) }
+  }
+
+  claim if succeeds {
+    every n in 0..deal.obligations.size { layout.times_drawn(result.sheets, n) == 1 }
+  }
+
+  claim if succeeds {
+    legend.tells_all(result.key, deal, result.party_keys, result.sheets)
+  }
+
+  claim if succeeds { result.has_every_page(deal, table) }
+  claim if succeeds {
+    every leaf in result.leaves { leaf.page.paper == paper }
+  }
+
   missing = table.missing_from(deal.wording())
   if not missing.is_empty() {
     fail Mistake { message: "the braille table lacks {braille.describe(missing)}" }
@@ -27,17 +86,33 @@ pub fn make(deal: Deal, table: braille.Table, paper: Paper) -> Booklet {
   sheets = layout.lay_out(deal, paper, diagrams.label_widths(deal, table))
   key = legend.entries(deal, party_keys, sheets)
 
-  key_pages: List<List<Figure>> = legend.figures(key, table, paper).map(figure => [figure])
+  key_figures = legend.figures(key, table, paper)
+  key_pages: List<List<Figure>> = key_figures.map(figure => [figure])
   sheet_pages = sheets.map(sheet => diagrams.figures(sheet, deal, party_keys, table))
-  Booklet {
-    leaves: numbered(:key, key_pages, table, paper) + numbered(:sheet, sheet_pages, table, paper),
-    printed_key: legend.printed(key),
-  }
+  key_leaves = numbered(:key, key_pages, table, paper)
+  proof flat_map_same(
+    key_leaves,
+    leaf => legend.in_figures(leaf.body()),
+    key_figures,
+    figure => legend.in_marks(figure.marks),
+  )
+  prove spell_out(key_leaves, key, table)
+  spec front = key_leaves
+  leaves = key_leaves + numbered(:sheet, sheet_pages, table, paper)
+  prove identical(leaves[..leaves.size - sheets.size], front)
+  Booklet { leaves, party_keys, sheets, key }
 }
 
 // Gives each page a heading such as "sheet 2 of 3", so that a missing page is noticed.
 fn numbered(part: Part, bodies: [List<Figure>], table: braille.Table, paper: Paper) -> List<Leaf> {
   proved require every body in bodies { is_readable_body(paper, body) }
+  claim if succeeds {
+    result.size == bodies.size and every at, leaf in result {
+      leaf.has_heading(part, at + 1, bodies.size, table)
+        and leaf.body() == bodies[at]
+        and leaf.page.paper == paper
+    }
+  }
 
   var leaves = List<Leaf>()
   for index, body in bodies {

@@ -8,6 +8,13 @@ pub const longest = 3
 
 pub data Key { print: Text, cells: List<Cell> }
 
+// Keys are compared as the finger meets them, since a table may give two letters the same cell.
+pub spec fn are_distinct(keys: [Key]) -> Bool {
+  every i in 0..keys.size {
+    every j in 0..i { keys[i].cells != keys[j].cells }
+  }
+}
+
 // Returns a key for each name. A key depends only on the names before it, so a party that's added
 // to the end of a later draft changes nobody else's.
 pub fn invent(names: [Text], table: braille.Table) -> List<Key> {
@@ -18,12 +25,7 @@ pub fn invent(names: [Text], table: braille.Table) -> List<Key> {
     }
   }
 
-  // Keys are compared as the finger meets them, since a table may give two letters the same cell.
-  claim if succeeds {
-    every i in 0..result.size {
-      every j in 0..i { result[i].cells != result[j].cells }
-    }
-  }
+  claim if succeeds { are_distinct(result) }
 
   var keys = List<Key>(), taken = Set<List<Cell>>(), spares_used = 0
   for name in names {

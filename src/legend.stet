@@ -195,7 +195,7 @@ pub spec fn in_figures(drawn: [Figure]) -> List<u8> {
   drawn.flat_map(figure => in_marks(figure.marks))
 }
 
-spec fn in_marks(shapes: [Mark]) -> List<u8> { shapes.flat_map(mark => in_mark(mark)) }
+pub spec fn in_marks(shapes: [Mark]) -> List<u8> { shapes.flat_map(mark => in_mark(mark)) }
 
 spec fn in_mark(mark: Mark) -> List<u8> {
   if mark is :writing(writing) { unspaced(writing.print) } else { [] }

@@ -3,9 +3,10 @@ import cli
 import file_trees
 import io
 import system
-import ./booklet { Booklet }
+import ./booklet { Booklet, Leaf }
 import ./braille
 import ./deals
+import ./legend
 import ./pages { Paper }
 import ./source { Mistake }
 import ./svg
@@ -35,6 +36,10 @@ fn blame(file: cli.File, mistake: Mistake) -> Failure {
 
 // The whole folder is swapped for a new one, so it never holds part of a set, or two drafts' pages.
 fn save(made: Booklet, folder: cli.File) {
+  claim if succeeds {
+    every leaf in made.leaves { add_page(_, leaf) returned _ }
+  }
+
   entries = io.list(folder.path()) catch e {
     if e.reason is not :missing { fail Failure.write_failed(e.unquoted()) }
     []
@@ -55,15 +60,22 @@ fn save(made: Booklet, folder: cli.File) {
   }
 
   file_trees.save_tree_with(folder.path(), options, (edit tree) => {
-    for leaf in made.leaves {
-      tree.add_file(leaf.file_name, fill: add => add(svg.render(leaf.page)))
-    }
+    for leaf in made.leaves { add_page(edit tree, leaf) }
   }) catch e {
     fail Failure.write_failed("{folder.text()}: {e}")
   }
 }
 
+fn add_page(edit tree: file_trees.TreeWriter, leaf: Leaf) {
+  claim if succeeds { file_trees.TreeWriter.add_file(_, leaf.file_name) returned _ }
+
+  tree.add_file(leaf.file_name, fill: add => add(svg.render(leaf.page)))
+}
+
 fn run(options: Options) {
+  claim before save(saved, _) { last booklet.make returned made and identical(made, saved) }
+  claim if succeeds { save returned _ }
+
   deal_text = read_input(options.deal)
   table_text = read_input(options.braille)
   deal = deals.parse(deal_text) catch mistake { fail blame(options.deal, mistake) }
@@ -73,7 +85,9 @@ fn run(options: Options) {
   }
 
   save(made, options.out)
-  Console.print("{made.printed_key}\nSaved {made.leaves.size} pages in {options.out.text()}.")
+  Console.print(
+    "{legend.printed(made.key)}\nSaved {made.leaves.size} pages in {options.out.text()}."
+  )
 }
 
 fn report_error(exit_code: u8, message: Str) -> u8 {
