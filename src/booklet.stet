@@ -10,6 +10,7 @@ import ./marks
 import ./pages { Figure, Page, Paper, is_readable_body }
 import ./sheets { Sheet }
 import ./source { Mistake }
+import ./typesetting
 
 // The names sort in reading order too.
 type Part = key | sheet
@@ -34,7 +35,7 @@ spec fn Leaf.has_heading(self, part: Part, number: Int, count: Int, table: brail
 spec fn Leaf.body(self) -> [Figure] { @page.figures[min(1, @page.figures.size)..] }
 
 spec fn spell_out(leaves: [Leaf], key: [Entry], table: braille.Table) -> Bool {
-  leaves.flat_map(leaf => legend.in_figures(leaf.body())) == legend.in_entries(key)
+  leaves.flat_map(leaf => typesetting.in_figures(leaf.body())) == typesetting.in_entries(key)
     and every at, leaf in leaves {
       leaf.has_heading(:key, at + 1, leaves.size, table) and every figure in leaf.body() {
         every mark in figure.marks { mark.is_spelled_by(table) }
@@ -86,15 +87,15 @@ pub fn make(deal: Deal, table: braille.Table, paper: Paper) -> Booklet {
   sheets = layout.lay_out(deal, paper, diagrams.label_widths(deal, table))
   key = legend.entries(deal, party_keys, sheets)
 
-  key_figures = legend.figures(key, table, paper)
+  key_figures = typesetting.figures(key, table, paper)
   key_pages: List<List<Figure>> = key_figures.map(figure => [figure])
   sheet_pages = sheets.map(sheet => diagrams.figures(sheet, deal, party_keys, table))
   key_leaves = numbered(:key, key_pages, table, paper)
   proof flat_map_same(
     key_leaves,
-    leaf => legend.in_figures(leaf.body()),
+    leaf => typesetting.in_figures(leaf.body()),
     key_figures,
-    figure => legend.in_marks(figure.marks),
+    figure => typesetting.in_marks(figure.marks),
   )
   prove spell_out(key_leaves, key, table)
   spec front = key_leaves

@@ -2,7 +2,12 @@
 import ./braille
 import ./courses { Course, Leg }
 import ./deals { Deal, Obligation, Revision }
+import ./diagrams
 import ./geometry { Point }
+import ./keys
+import ./layout
+import ./legend { Entry }
+import ./pages { Paper }
 
 pub const english_text: Str = embed "../examples/english.table"
 
@@ -44,4 +49,18 @@ pub fn everyone_owes_everyone(party_count: Party) -> Deal {
   }
 
   deal_of(debts)
+}
+
+pub const sale = """
+  title: Sale
+  party: Buyer
+  party: Seller
+  changed: Buyer -> Seller: Pay $5.
+  unchanged: Seller -> Buyer: Deliver.
+  """
+
+pub fn key_for(text: Str, paper: Paper) -> List<Entry> {
+  deal = deals.parse(text)
+  sheets = layout.lay_out(deal, paper, diagrams.label_widths(deal, english()))
+  legend.entries(deal, keys.invent(deal.parties, english()), sheets)
 }
