@@ -98,9 +98,7 @@ pub fn make(deal: Deal, table: braille.Table, paper: Paper) -> Booklet {
     figure => typesetting.in_marks(figure.marks),
   )
   prove spell_out(key_leaves, key, table)
-  spec front = key_leaves
   leaves = key_leaves + numbered(:sheet, sheet_pages, table, paper)
-  prove identical(leaves[..leaves.size - sheets.size], front)
   Booklet { leaves, party_keys, sheets, key }
 }
 

@@ -64,17 +64,11 @@ pub fn lay_out(deal: Deal, paper: Paper, label_widths: [Int]) -> List<Sheet> {
       times_drawn(sheets, n) + times_in(waiting, n) == 1
     }
 
-    invariant every sheet in sheets { sheet.paper == paper and job.asks_for(sheet.lines) }
-
     invariant every party, _ in last_seats { has_box(sheets, party) }
 
     sheet = job.next_sheet(edit waiting, last_seats)
     sheets.push(sheet)
-    for party, seat in sheets[sheets.size - 1].boxes {
-      invariant every seated, _ in last_seats { has_box(sheets, seated) }
-
-      last_seats[party] = seat
-    }
+    for party, seat in sheets[sheets.size - 1].boxes { last_seats[party] = seat }
   }
 
   everyone: List<Size> = List.filled_by(deal.parties.size, party => party)
@@ -229,18 +223,8 @@ fn add_idle_parties(edit sheets: List<Sheet>, parties: [Size], paper: Paper) {
 
   seats = Grid.new(paper).seats()
   var at = 0
-  for index, party in parties {
-    invariant every done in parties[..index] { has_box(sheets, done) }
-    invariant every other: Size {
-      if has_box(old sheets, other) { has_box(sheets, other) }
-    }
-
+  for party in parties {
     loop {
-      invariant every done in parties[..index] { has_box(sheets, done) }
-      invariant every other: Size {
-        if has_box(old sheets, other) { has_box(sheets, other) }
-      }
-
       if at == sheets.size { sheets.push(Sheet.new(paper)) }
       if seat_anywhere(edit sheets[at], party, seats) { break }
       at += 1

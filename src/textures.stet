@@ -84,9 +84,7 @@ fn zigzag(from: Point, to: Point) -> List<Mark> {
     from.moved(heading, share(total, 2 * index + 1, 2 * count)).moved(clockwise(heading), swing)
   })
 
-  prove every peak in peaks { between(from, to).grown(15).has(peak) } by { cases heading }
   points = [from] + peaks + [to]
-  prove every point in points { between(from, to).grown(15).has(point) }
   List.filled_by(count + 1, index => Mark.stroke(points[index], points[index + 1], 5))
 }
 

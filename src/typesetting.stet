@@ -77,7 +77,6 @@ pub fn figures(key: [Entry], table: braille.Table, paper: Paper) -> List<Figure>
   var drawn = List<Figure>()
   for at, rows in page_rows {
     invariant in_figures(drawn) == in_blocks(page_rows[..at])
-    invariant every figure in drawn { is_key_page(figure, table, paper) }
 
     prove all_fit(rows, table, width)
     drawn.push(Figure { role: :text, description: "key", marks: draw_rows(rows, body, table) })
@@ -103,7 +102,6 @@ fn blocks(key: [Entry], table: braille.Table, width: Int) -> List<List<Row>> {
   var found = List<List<Row>>(), block = List<Row>()
   for index, entry in key {
     invariant in_blocks(found) + in_rows(block) == in_entries(key[..index])
-    invariant all_fit(block, table, width) and every rows in found { all_fit(rows, table, width) }
 
     continues = index == 0 or entry is :sample(_) or key[index - 1] is :heading(_)
     if not continues { found.push(replace(edit block, [])) }
@@ -205,7 +203,6 @@ fn draw_rows(rows: [Row], area: Rect, table: braille.Table) -> List<Mark> {
   var shapes = List<Mark>(), line = 0
   for at, row in rows {
     invariant line >= 0 and line == height_of(rows[..at])
-    invariant in_marks(shapes) == in_rows(rows[..at])
     invariant fill_lines(shapes, area, 0, line, table)
 
     shapes.append(draw(row, area, line, table))

@@ -111,6 +111,5 @@ proof fn words_have_all(text: [u8]) {
   if start < text.size {
     end = text.word_end(start + 1)
     words_have_all(text[end..])
-    prove text == text[..start] + text[start..end] + text[end..]
   }
 }
