@@ -47,8 +47,8 @@ test "a sheet takes every line that the search proposes" (
   expect job.fill_sheet(boxes, edit waiting).lines.size == proposed.size
 }
 
-// A deal is only refused if the last resort fails. Its first line depends on nothing but the paper
-// and the number's width, so these are all the cases.
+// A deal is only refused if the last resort fails. Its first line depends on nothing but the paper,
+// the number's width and the preferred way in, so these are all the cases.
 test "the last resort has room for any number of up to 12 cells" {
   job = Job {
     deal: debts([(0, 1)]),
@@ -59,6 +59,15 @@ test "the last resort has room for any number of up to 12 cells" {
   var waiting: List<Size> = [0]
   boxes = far_corners(job.deal.obligations[0], Grid.new(job.paper).seats())
   expect job.fill_sheet(boxes, edit waiting).lines.size == 1
+
+  var grid = Grid.new(job.paper), sheet = Sheet.new(job.paper)
+  for party, seat in boxes {
+    grid.add_box(seat)
+    expect sheet.add_box(party, seat)
+  }
+
+  lines = job.route_relationship(edit grid, boxes, [0], each(routes.Preference.all))
+  expect lines.all(line => sheet.add_line(line))
 }
 
 test "a ring of four with a diagonal fits on one sheet" {
