@@ -42,23 +42,43 @@ English braille. Have a braille reader check it before you rely on it.
 
 ## How sure it is
 
-**Proved**
-- The layout puts every obligation on exactly one sheet. Drawing it there, between the right boxes
-  and in the right texture, is only tested.
-- Each party gets one key of two or three cells, and no two keys have the same cells. That the key
-  pages and every sheet show that key is only tested.
-- The places for a line's braille dots are at least 2.5 mm apart within a cell and 3.5 mm between
-  cells. Their size and position in the SVG are only tested.
+**Proved,** for every run that makes pages. The proofs start from the deal and the table as they were
+read, and stop at each page's list of strokes, beads, arrowheads and braille cells.
+- Separate things are at least 10 mm apart, so no two lines cross. Braille has 3 mm of clear paper
+  around it, and nothing enters the 12.5 mm margin.
+- A line goes straight out from the box of the party that owes, and points straight at the box of the
+  party that is owed. Its other straight parts and its number keep 10 mm from each box. Two parts of
+  one line are 10 mm apart unless they meet at a corner.
+- Every obligation is on exactly one sheet's page, with its own number, an arrowhead and its
+  revision's kind of stroke or bead. That the dashes, zigzags and dots run on evenly from corner to
+  corner is only tested.
+- Every party has a box on some sheet. Each of its boxes has the same key of two or three cells, and
+  no two parties' keys have the same cells.
+- The key has the title. It has each party's key and name, and just the sheets that have its box. It
+  has each obligation's number, parties, revision and text, and the number in its sheet's heading.
+- The key's pages come first, and have all of those characters other than spaces, once each and in
+  order. Wrapping also keeps a text's words whole and apart, if each of them fits on a line.
+- A run only succeeds if it has added a file for each of those pages.
 
-**Checked on every run,** for each page, before anything is saved
-- Separate things are at least 10 mm apart, so no two lines cross. Only a line and its own two boxes
-  come closer.
-- Braille has 3 mm of clear paper around it, and nothing enters the 12.5 mm margin.
+**Checked on every run**
+- The search for a layout isn't proved. A sheet measures each box and line that it proposes, and a
+  line that would be too close waits for another sheet. The clearances above are proved from that.
+- Each page is measured again before it's saved. It's proved that no deal can fail that check.
 
 **Only tested**
-- Reading the two files, translating to braille, and finding a layout.
-- The key comes first, and has every character of the deal.
-- After a crash or a full disk, the folder has the old pages or the new ones, and never a mixture.
+- That a valid deal gets pages at all, and on few sheets. The search's last resort is tried on every
+  paper, with every width of number up to 12 cells.
+- That the measuring is right, at the edge of each limit. The code and the proofs share it.
+- Reading the two files, and translating print to cells. The proofs only say that a page has the
+  cells that the translator gives. So it's only tested that a key feels the same in a line of the key
+  as in its box.
+- The key's samples of the textures, and the key that's printed as plain text.
+- Turning cells into dots, and shapes into SVG. The places for dots are proved to be at least 2.5 mm
+  apart within a cell and 3.5 mm between cells, but not their size and position in the file.
+- The files sort in reading order. After a crash or a full disk, the folder has the old pages or the
+  new ones, and never a mixture.
 - test/read_back.py measures and decodes the saved SVG from its shapes, and compares it with the deal.
+  That covers every character of the English table, and terms such as `$3,600,000`, `6.5%` and
+  `§ 2.1(b)`.
 
 No page has been tried on an embosser or by a braille reader yet.
