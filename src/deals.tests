@@ -48,3 +48,8 @@ test "a bad obligation is refused" {
   expect refusal("{parties}added: a -> c: pay") == "3: c isn't listed as a party above this line"
   expect refusal("{parties}added: a -> A: pay") == "3: a can't owe itself"
 }
+
+test "a comment doesn't swallow the obligation on the line after it" {
+  deal = parse("party: a\nparty: b\n// New in draft 2.\u{2028}added: a -> b: pay\n")
+  expect deal.obligations == [Obligation { from: 0, to: 1, revision: :added, text: "pay" }]
+}
