@@ -24,6 +24,7 @@
 - A key is two letters from the party's name where possible, and three once the pairs run out. It
   depends only on the parties listed before it. A deal is refused once the three-letter keys run out
   too, which takes over 18,000 parties.
+- A soft line break, a page break or a lone CR ends a line in either file, as a new line does.
 - Party names match whatever their case, and can't contain `:` or `->`. A party can't owe itself.
 - A party with no obligations still gets a box, wherever there's room.
 - A box has six lines at most on a sheet. The lines between two parties move to another sheet

@@ -12,7 +12,7 @@ pub fn Line.mistake(self, message: Str) -> Mistake { Mistake { line_number: @num
 // composed, so that a letter matches the table however an editor saved it.
 pub fn lines(text: Str) -> List<Line> {
   var found = List<Line>()
-  for index, raw in text.trim_prefix("\u{feff}").lines() {
+  for index, raw in with_line_feeds(text).lines() {
     composed = unicode.nfc(raw)
     tidy = unicode.words(composed).join(" ")
     if tidy.is_empty() or tidy.starts_with("//") { continue }
@@ -20,6 +20,16 @@ pub fn lines(text: Str) -> List<Line> {
   }
 
   found
+}
+
+// An editor starts a new line at each of these too. They come with text that's pasted from a word
+// processor or a PDF.
+const other_line_ends = "\r\u{b}\u{c}\u{85}\u{2028}\u{2029}"
+
+fn with_line_feeds(text: Str) -> Text {
+  var plain = text.replace("\r\n", "\n")
+  for end in other_line_ends.chars { plain = plain.replace("{end}", "\n") }
+  plain
 }
 
 expect lines("\u{feff}// note\r\n\r\n  a \t b\u{a0}e\u{301} \r\n")
