@@ -30,3 +30,10 @@ test "every line fits, and no character is lost" (parts: List<Piece>, width: Wid
   expect lines.all(line => 1 <= table.translate(line).size <= width)
   expect lines.join("").replace(" ", "") == text.replace(" ", "")
 }
+
+test "an amount isn't cut because a dash or a slash joins it to its neighbor" {
+  expect wrap("working-capital-deposit—$3,600,000—at once", english(), 29)
+    == ["working-capital-deposit—", "$3,600,000—at once"]
+  expect wrap("$10,000,000.00/$12,500,000.00", english(), 29)
+    == ["$10,000,000.00/", "$12,500,000.00"]
+}
