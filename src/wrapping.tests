@@ -37,3 +37,35 @@ test "an amount isn't cut because a dash or a slash joins it to its neighbor" {
   expect wrap("$10,000,000.00/$12,500,000.00", english(), 29)
     == ["$10,000,000.00/", "$12,500,000.00"]
 }
+
+table Amount | text: Str {
+  price      | "$3,600,000"
+  cents      | "€0.05"
+  rate       | "6.5%"
+  fraction   | ".25"
+  year       | "2027"
+}
+
+table Joint | text: Str {
+  space     | " "
+  slash     | "/"
+  dash      | "—"
+  compound  | "-a-Share-"
+  bracket   | ")("
+}
+
+// The widest of the amounts takes 12 cells.
+type AmountWidth = Int where 12 <= it <= 45
+
+test "an amount that fits on a line is on one line, whatever is joined to it" (
+  terms: List<(Joint, Amount)>,
+  width: AmountWidth,
+) {
+  text = terms.map(((joint, amount)) => "{joint.text}{amount.text}").join("")
+  var unread = wrap(text, english(), width).join("\n")
+  for (_, amount) in terms {
+    (_, rest) = unread.cut_text(amount.text)
+    expect rest is not none
+    unread = rest else ""
+  }
+}
