@@ -32,7 +32,9 @@
 - The layout is a search that stops early, so it may use more sheets than the fewest possible.
 - A party tends to keep its place from sheet to sheet, but moves if that makes lines shorter.
 - The key shows only the textures that the deal uses. Its own words are English, without punctuation.
-- A word that's longer than a line is cut with no hyphen. A cut number gets its number sign again.
+- A word that's longer than a line is cut with no hyphen. An amount in it stays whole, with its
+  currency or percent sign, unless the amount itself is longer than a line. Then it gets its number
+  sign again after the cut.
 - Only six-dot, uncontracted braille is written. A number runs on through commas and points.
 - A capital that the table doesn't list is the capital sign and the small letter, or just the small
   letter if there's no such sign.

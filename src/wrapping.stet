@@ -1,4 +1,5 @@
 // Breaks print into lines whose braille fits a width.
+import unicode
 import ./braille
 import ./source { Mistake }
 
@@ -23,7 +24,7 @@ pub fn wrap(text: Str, table: braille.Table, max_cells: Int) -> List<Text> {
     every line in result { fits(line, table, max_cells) }
   }
 
-  // No amount is cut in two, or run into the next word, if each word fits on a line.
+  // No word is cut in two, or run into the next, if each of them fits on a line.
   spec words_fit = every word in text.words() { fits(word, table, max_cells) }
   claim if succeeds and words_fit { read_on(result) == spaced(text.word_list()) }
 
@@ -72,7 +73,6 @@ fn add_piece(edit lines: List<Text>, piece: Str, table: braille.Table, max_cells
 
 // Cuts a word only if it's longer than a whole line.
 fn pieces(word: Str, table: braille.Table, max_cells: Int) -> List<Text> {
-  require not word.is_empty()
   claim if succeeds { all_unspaced(result) == unspaced(word) }
   claim if succeeds {
     every piece in result { fits(piece, table, max_cells) }
@@ -82,24 +82,68 @@ fn pieces(word: Str, table: braille.Table, max_cells: Int) -> List<Text> {
 
   if table.translate(word).size <= max_cells { return [word] }
 
-  var found = List<Text>(), piece = ""
-  for character in word.chars {
-    invariant all_unspaced(found) + unspaced(piece) + unspaced(_rest) == unspaced(word)
-    invariant every each in found { fits(each, table, max_cells) }
-    invariant (piece == "" and _rest == word) or fits(piece, table, max_cells)
+  word_parts = parts(word, table, max_cells)
+  var found = List<Text>()
+  for at, part in word_parts {
+    invariant all_unspaced(found) == all_unspaced(word_parts[..at])
+    invariant every piece in found { fits(piece, table, max_cells) }
 
-    if table.translate("{character}").size > max_cells {
+    attach(edit found, part, table, max_cells)
+  }
+
+  found
+}
+
+// Returns a word's amounts, and each of its other characters alone. Half of an amount would read as
+// another amount, so one is only divided if it's longer than a whole line.
+fn parts(word: Str, table: braille.Table, max_cells: Int) -> List<Text> {
+  claim if succeeds { all_unspaced(result) == unspaced(word) }
+  claim if succeeds {
+    every part in result { fits(part, table, max_cells) }
+  }
+
+  var found = List<Text>(), in_amount = false
+  for character in word.chars {
+    invariant all_unspaced(found) + unspaced(_rest) == unspaced(word)
+    invariant every part in found { fits(part, table, max_cells) }
+
+    alone = "{character}"
+    if table.translate(alone).size > max_cells {
       fail Mistake { message: "the braille for {character} is too wide for the paper" }
     }
 
-    if table.translate("{piece}{character}").size > max_cells {
-      found.push(replace(edit piece, ""))
+    was_in_amount = replace(edit in_amount, is_in_amounts(character))
+    if was_in_amount and in_amount {
+      attach(edit found, alone, table, max_cells)
+    } else {
+      found.push(alone)
     }
-
-    piece.push_char(character)
   }
 
-  found + [piece]
+  found
+}
+
+// Adds to the last of the texts, with no space, or starts another if that one would be too long.
+fn attach(edit texts: List<Text>, more: Str, table: braille.Table, max_cells: Int) {
+  proved require fits(more, table, max_cells), every text in texts { fits(text, table, max_cells) }
+  claim every text in texts { fits(text, table, max_cells) }
+  claim all_unspaced(texts) == all_unspaced(old texts) + unspaced(more)
+
+  if texts.pop() is some(text) {
+    longer = "{text}{more}"
+    if table.translate(longer).size <= max_cells {
+      texts.push(longer)
+      return
+    }
+
+    texts.push(text)
+  }
+
+  texts.push(more)
+}
+
+fn is_in_amounts(character: Char) -> Bool {
+  character is '0'..='9' | ',' | '.' | '%' or unicode.category(character) is :currency_symbol
 }
 
 proof fn words_have_all(text: [u8]) {
