@@ -7,6 +7,10 @@ fn refusal(text: Str) -> Text {
   "accepted"
 }
 
+fn english_letters() -> Text {
+  english_text.lines().filter(line => line.get(0) is some('a'..='z') and line[1] == ' ').join("\n")
+}
+
 test "letters, capitals and signs of several cells" {
   expect in_english("Pay me") == "⠠⠏⠁⠽ ⠍⠑"
   expect in_english("§ (b)") == "⠘⠎ ⠐⠣⠃⠐⠜"
@@ -93,10 +97,26 @@ test "a table with which 6.5 would feel like 645 is refused" {
 }
 
 test "with no number sign, no other character may have a digit's cell" {
-  alphabet = english_text.lines().filter(line => line.get(0) is some('a'..='z') and line[1] == ' ')
   own_digits = "1 16\n2 126\n3 146\n4 1456\n5 156\n6 1246\n7 12456\n8 1256\n9 246\n0 346"
-  table = "{alphabet.join("\n")}\n{own_digits}"
+  table = "{english_letters()}\n{own_digits}"
   expect refusal("{table}\n$ 4") == "accepted"
   expect refusal("{table}\n$ 1246\n{each("", "letter 56")}")
     == "0: $ and 6 would feel the same in a number"
+}
+
+const lowered_digits = "1 2\n2 23\n3 25\n4 256\n5 26\n6 235\n7 2356\n8 236\n9 35\n0 356"
+
+test "a table with which 5% would feel like 530 is refused" {
+  expect refusal("{english_letters()}\n{lowered_digits}\n% 25-356")
+    == "0: % and 3 would feel the same in a number"
+}
+
+test "a table with which Class A would feel like Class 1 is refused" {
+  expect refusal(english_text.replace("capital 6", "capital 3456"))
+    == "0: A and 1 would feel the same in a number"
+}
+
+test "a table with which 2,500 would feel like 2.500 is refused" {
+  expect refusal(english_text.replace(", 2\n", ", 256\n"))
+    == "0: , and . would feel the same in a number"
 }
