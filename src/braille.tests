@@ -120,3 +120,57 @@ test "a table with which 2,500 would feel like 2.500 is refused" {
   expect refusal(english_text.replace(", 2\n", ", 256\n"))
     == "0: , and . would feel the same in a number"
 }
+
+// With so few cells to choose from, signs often clash with each other or with a digit.
+table Clash   | dots: Str {
+  upper_one   | "1"
+  lowered_one | "2"
+  lowered_two | "23"
+  number_sign | "3456"
+  dot_six     | "6"
+  right_pair  | "56"
+  dot_four    | "4"
+}
+
+data Dots { first: Clash, second: Clash? }
+
+fn entry(name: Str, given: Dots?) -> Text {
+  Dots { first, second } = given else return ""
+  if second is some(cell) { "{name} {first.dots}-{cell.dots}" } else { "{name} {first.dots}" }
+}
+
+fn texts_up_to(length: Int, characters: Str) -> List<Text> {
+  if length == 0 { return [""] }
+  texts_up_to(length - 1, characters)
+      .flat_map(text => { characters.char_list().map(character => "{character}{text}") })
+    + [""]
+}
+
+const digit_set = ascii_set("0123456789")
+
+test "with any table that's accepted, texts that feel the same start with the same digits" (
+  is_lowered: Bool,
+  capital: Dots?,
+  number: Dots?,
+  letter: Dots?,
+  point: Dots,
+  percent: Dots,
+) {
+  upper_digits = english_text.lines().filter(line => line.get(0) is some('0'..='9')).join("\n")
+  entries = [
+    english_letters(),
+    if is_lowered { lowered_digits } else { upper_digits },
+    entry("capital", capital),
+    entry("number", number),
+    entry("letter", letter),
+    entry(".", point),
+    entry("%", percent),
+  ]
+  table = Table.parse(entries.join("\n")) catch _ { return }
+
+  var meanings = Map<List<Cell>, Text>()
+  for text in texts_up_to(3, "12aA.%") {
+    amount = text[..text.skip(0, digit_set)]
+    expect meanings.get_or_insert(table.translate(text), amount) == amount
+  }
+}
