@@ -40,6 +40,7 @@
   letter if there's no such sign.
 - A table is refused if a letter from a to z takes more than one cell, if any two of those letters
   and the digits would feel the same, or if it has a number sign but no letter sign.
-- A table is also refused if a character would feel like a digit beside a number, as when 6.5 would
-  read as 645.
+- A table is also refused if a character could be taken for a digit, as when 5% would read as 530, or
+  for the comma or the point between two digits. A sign that spells out a number after a number sign
+  of its own, as ½ does, is allowed.
 - A heading, a number or a character that's too wide for the paper is refused.

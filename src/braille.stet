@@ -92,18 +92,41 @@ fn Table.check_alphabet(self) {
   }
 }
 
-// Refuses a table with which an amount could be misread, such as 6.5 for 645.
+// Refuses a table with which an amount could be misread, such as 6.5 for 645, or 2,500 for 2.500.
 fn Table.check_amounts(self) {
-  for character, _ in @characters {
+  listed = @characters.keys()
+  capitals = listed.map(character => unicode.upper_char(character))
+  for character in listed + capitals.filter(capital => @cells_of(capital) is not none) {
     for digit in digits.chars {
-      for (one, other) in [("1{character}", "1{digit}"), ("{character}1", "{digit}1")] {
-        if one != other and @translate(one) == @translate(other) {
-          fail Mistake { message: "{character} and {digit} would feel the same in a number" }
-        }
-      }
+      if character != digit and @could_pass_for(character, digit) { fail clash(character, digit) }
+    }
+  }
+
+  for character in listed {
+    for mark in [',', '.'] {
+      if character == mark or not @characters.has(mark) { continue }
+      if @translate("1{character}1") == @translate("1{mark}1") { fail clash(character, mark) }
     }
   }
 }
+
+fn clash(one: Char, other: Char) -> Mistake {
+  Mistake { message: "{one} and {other} would feel the same in a number" }
+}
+
+// Returns true if the character could be read as the digit, at the start of a number or further on.
+fn Table.could_pass_for(self, character: Char, digit: Char) -> Bool {
+  if start_alike(@translate("1{character}"), @translate("1{digit}")) { return true }
+
+  // A sign such as ½ is written as a number on purpose, with a number sign of its own.
+  number = @translate("{digit}")
+  spells_a_number =
+    @signs.has(:number) and @characters.get(character) is some(own) and own.size > number.size
+  not spells_a_number and start_alike(@translate("{character}"), number)
+}
+
+// A finger can't tell where a character ends, so the cells after the shorter could make the longer.
+fn start_alike(a: [Cell], b: [Cell]) -> Bool { a.starts_with(b) or b.starts_with(a) }
 
 // Returns a character's cell, if the table gives it exactly one.
 pub fn Table.only_cell(self, character: Char) -> Cell? {

@@ -121,6 +121,13 @@ test "a table with which 2,500 would feel like 2.500 is refused" {
     == "0: , and . would feel the same in a number"
 }
 
+test "signs that real codes write with a digit's cell or a point's are accepted" {
+  expect refusal("{english_text}\n½ 3456-1-34-12\n² 35-3456-12\n… 256-256-256") == "accepted"
+  expect refusal(english_text.replace("% 46-356", "% 3456-245-356")) == "accepted"  // German
+  expect refusal(english_text.replace("$ 4-234", "$ 256")) == "accepted"  // American, before UEB
+  expect refusal("{english_letters()}\n{lowered_digits}\n% 4-356") == "accepted"  // Nemeth
+}
+
 // With so few cells to choose from, signs often clash with each other or with a digit.
 table Clash   | dots: Str {
   upper_one   | "1"
