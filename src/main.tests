@@ -69,3 +69,13 @@ test "a mistake is reported with its file, and nothing is saved" with scenarios 
     expect read_file("pages/key-1.svg") is none
   })
 }
+
+test "somebody's own drawing isn't taken for a page because of its name" with scenarios {
+  with_tool(() => {
+    expect run_command("small -b table -o pages").exit_code == 0
+    write_file("pages/sheet-3.svg", "<svg>my drawing</svg>")
+    expect run_command("small -b table -o pages")
+      == refused(3, "pages holds sheet-3.svg, which isn't a page, so it wasn't replaced")
+    expect read_file("pages/sheet-3.svg") == "<svg>my drawing</svg>"
+  })
+}
