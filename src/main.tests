@@ -79,3 +79,22 @@ test "somebody's own drawing isn't taken for a page because of its name" with sc
     expect read_file("pages/sheet-3.svg") == "<svg>my drawing</svg>"
   })
 }
+
+table OtherFile | text: Str {
+  empty         | ""
+  deal          | "party: Ann\nparty: Bob\n"
+  drawing       | "<svg xmlns=\"http://www.w3.org/2000/svg\" width=\"210mm\">\n<g/>\n<g/>\n</svg>\n"
+  same_title    | "<svg>\n<title>sheet 1 of 1</title>\n<g>\n<g>\n</g>\n</g>\n</svg>\n"
+  other_braille | "<?xml version=\"1.0\"?>\n<svg>\n<g>\n<g class=\"braille\"><title>a</title>\n"
+}
+
+test "no run loses a file that it didn't write, whatever that's called" with scenarios {
+  name = each("key-1.svg", "sheet-1.svg", "sheet-2024.svg", ".hidden")
+  text = each(OtherFile.all).text
+  with_tool(() => {
+    expect run_command("small -b table -o pages").exit_code == 0
+    write_file("pages/{name}", text)
+    expect run_command("crowded -b table -o pages").exit_code == 3
+    expect read_file("pages/{name}") == text
+  })
+}
