@@ -16,7 +16,8 @@ raised. To proofread a page, open it in a browser and hover over the braille to 
 
 - `--paper` is `braille` (11.5 by 11 inches, the default), `letter`, `tabloid`, `a4` or `a3`.
 - The `--out` folder is made if it's missing, though not the folders above it. Earlier pages in it
-  are replaced. If it holds anything else, it's left alone and the run fails.
+  are replaced. If it holds anything else, even a drawing that's named like a page, it's left alone
+  and the run fails.
 - The exit code is 1 for a mistake in an input, 2 for a wrong option or a file that can't be read,
   and 3 if the pages couldn't be saved.
 

@@ -40,16 +40,10 @@ fn save(made: Booklet, folder: cli.File) {
     every leaf in made.leaves { add_page(_, leaf) returned _ }
   }
 
-  entries = io.list(folder.path()) catch e {
-    if e.reason is not :missing { fail Failure.write_failed(e.unquoted()) }
-    []
-  }
-
-  if entries.first_where(
-    entry => entry.stat.kind is not :file or not booklet.is_page_name(entry.name)
-  ) is some(other) {
+  other = first_other_file(folder.path()) catch e { fail Failure.write_failed(e.unquoted()) }
+  if other is some(name) {
     fail Failure.write_failed(
-      "{folder.text()} holds {other.name}, which isn't a page, so it wasn't replaced"
+      "{folder.text()} holds {name}, which isn't a page, so it wasn't replaced"
     )
   }
 
@@ -64,6 +58,20 @@ fn save(made: Booklet, folder: cli.File) {
   }) catch e {
     fail Failure.write_failed("{folder.text()}: {e}")
   }
+}
+
+// Returns the name of something in the folder that isn't one of our pages. A name isn't enough to
+// tell, since other programs save a sheet-1.svg too.
+fn first_other_file(folder: Path) -> Text? {
+  entries = io.list(folder) catch io.Error { reason: :missing, .. } { [] }
+  for entry in entries {
+    is_page = entry.stat.kind is :file
+      and booklet.is_page_name(entry.name)
+      and svg.is_page(io.read("{folder}/{entry.name}"))
+    if not is_page { return entry.name }
+  }
+
+  none
 }
 
 fn add_page(edit tree: file_trees.TreeWriter, leaf: Leaf) {

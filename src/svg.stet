@@ -18,6 +18,12 @@ pub fn render(page: Page) -> Text {
   picture.xml()
 }
 
+// Returns true for a file that starts as `render` starts a page, with its heading in braille.
+pub fn is_page(file: [u8]) -> Bool {
+  [opening, _, _, heading, ..] = file.split('\n').list() else return false
+  opening.starts_with("<svg xmlns=") and heading.starts_with(`<g class="braille"><title>`)
+}
+
 fn group(figure: Figure) -> Html {
   shapes = figure.marks.map(mark => shape(mark))
   "<g><title>{figure.description}</title>\n{shapes}</g>\n"
