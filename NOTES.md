@@ -8,6 +8,21 @@
   unchanged, changed, added and removed. A removed obligation is still drawn.
 - **Does "on every sheet" put every party on every sheet?** We read it as "the same key wherever the
   party appears". A sheet shows only the parties that its lines need.
+- **How should `$.50` and `.5%` be written?** We put the number sign after the point, where UEB puts
+  it before. A reader could take the point for a full stop, and read 50. Moving the sign would suit
+  UEB, but not "No.5" or every other code. Writing `$0.50` avoids it.
+- **Should a table be refused when two signs feel alike?** We only check letters, digits, and a
+  number's comma and point, since real codes reuse other signs. The English table has one sign each
+  for `?` and `“`, for `'` and `’`, and for `–` and `—`. With the older American `$ 256`, `$5` feels
+  like `.5`. A table that puts the number sign in each digit, as in `1 3456-1`, gets no letter sign,
+  so a reader would take `4a` for 41.
+- **Should a cut be marked?** An amount that's longer than a line, which has 29 cells on A4, feels like
+  two numbers. Marking the cut would need a continuation sign in the table.
+- **Should a sheet say that two parties have more lines elsewhere?** Only the key does. Four or more
+  lines between two parties are often split, and seven always are.
+- **Should a heading name the deal?** It only says "sheet 1 of 2", so loose sheets of two drafts can't
+  be told apart.
+- **May a key be one of the key's own words?** Tom Olsen gets `to`, as in "1 to to an".
 
 ## Rules that must always hold
 1. The braille is always full size, and has clear paper around it.

@@ -17,7 +17,8 @@ raised. To proofread a page, open it in a browser and hover over the braille to 
 - `--paper` is `braille` (11.5 by 11 inches, the default), `letter`, `tabloid`, `a4` or `a3`.
 - The `--out` folder is made if it's missing, though not the folders above it. Earlier pages in it
   are replaced. If it holds anything else, even a drawing that's named like a page, it's left alone
-  and the run fails.
+  and the run fails. It can't be a link or `.`. The whole folder is swapped for a new one, so a file
+  that's put in it during a run is lost.
 - The exit code is 1 for a mistake in an input, 2 for a wrong option or a file that can't be read,
   and 3 if the pages couldn't be saved.
 
@@ -45,21 +46,22 @@ English braille. Have a braille reader check it before you rely on it.
 
 **Proved,** for every run that makes pages. The proofs start from the deal and the table as they were
 read, and stop at each page's list of strokes, beads, arrowheads and braille cells.
-- Separate things are at least 10 mm apart, so no two lines cross. Braille has 3 mm of clear paper
-  around it, and nothing enters the 12.5 mm margin.
+- On a sheet, separate things are at least 10 mm apart, so no two lines cross. On every page, braille
+  has 3 mm of clear paper around it, and nothing enters the 12.5 mm margin.
 - A line goes straight out from the box of the party that owes, and points straight at the box of the
   party that is owed. Its other straight parts and its number keep 10 mm from each box. Two parts of
   one line are 10 mm apart unless they meet at a corner.
 - Every obligation is on exactly one sheet's page, with its own number, an arrowhead and its
-  revision's kind of stroke or bead. That the dashes, zigzags and dots run on evenly from corner to
-  corner is only tested.
+  revision's thickness of stroke or bead. It's only tested that the number is beside its line, and
+  that the line is an unbroken run of solid ink, dashes, zigzags or dots.
 - Every party has a box on some sheet. Each of its boxes has the same key of two or three cells, and
   no two parties' keys have the same cells.
 - The key has the title. It has each party's key and name, and just the sheets that have its box. It
   has each obligation's number, parties, revision and text, and the number in its sheet's heading.
 - The key's pages come first, and have all of those characters other than spaces, once each and in
-  order. Wrapping also keeps a text's words whole and apart, if each of them fits on a line.
-- A run only succeeds if it has added a file for each of those pages.
+  order. Wrapping also keeps a text's words whole and apart, if each of them fits on a line. That an
+  amount inside a longer word stays whole is only tested.
+- A run only succeeds if it has added a file for each of those pages. What's in it is only tested.
 
 **Checked on every run**
 - The search for a layout isn't proved. A sheet measures each box and line that it proposes, and a
@@ -69,15 +71,17 @@ read, and stop at each page's list of strokes, beads, arrowheads and braille cel
 **Only tested**
 - That a valid deal gets pages at all, and on few sheets. The search's last resort is tried on every
   paper, with every width of number up to 12 cells.
-- That the measuring is right, at the edge of each limit. The code and the proofs share it.
+- That the measuring is right, and that the limits are the 10, 3 and 12.5 mm given above. The code
+  and the proofs share both.
 - Reading the two files, and translating print to cells. The proofs only say that a page has the
   cells that the translator gives. So it's only tested that a key feels the same in a line of the key
   as in its box.
+- That a table is refused if it would make something else feel like a number's digits.
 - The key's samples of the textures, and the key that's printed as plain text.
 - Turning cells into dots, and shapes into SVG. The places for dots are proved to be at least 2.5 mm
   apart within a cell and 3.5 mm between cells, but not their size and position in the file.
 - The files sort in reading order. After a crash or a full disk, the folder has the old pages or the
-  new ones, and never a mixture.
+  new ones, and never a mixture. A folder with other files in it is left alone.
 - test/read_back.py measures and decodes the saved SVG from its shapes, and compares it with the deal.
   That covers every character of the English table, and terms such as `$3,600,000`, `6.5%` and
   `§ 2.1(b)`.
