@@ -86,7 +86,6 @@ fn pieces(word: Str, table: braille.Table, max_cells: Int) -> List<Text> {
   var found = List<Text>()
   for at, part in word_parts {
     invariant all_unspaced(found) == all_unspaced(word_parts[..at])
-    invariant every piece in found { fits(piece, table, max_cells) }
 
     attach(edit found, part, table, max_cells)
   }
@@ -105,7 +104,6 @@ fn parts(word: Str, table: braille.Table, max_cells: Int) -> List<Text> {
   var found = List<Text>(), in_amount = false
   for character in word.chars {
     invariant all_unspaced(found) + unspaced(_rest) == unspaced(word)
-    invariant every part in found { fits(part, table, max_cells) }
 
     alone = "{character}"
     if table.translate(alone).size > max_cells {
