@@ -21,6 +21,21 @@ test "a number has one number sign, through its commas and its point" {
   expect in_english("1-2 3") == "⠼⠁⠤⠼⠃ ⠼⠉"
 }
 
+test "a point that starts a number comes after the number sign" {
+  expect in_english("$.01") == "⠈⠎⠼⠲⠚⠁"
+  expect in_english(".5%") == "⠼⠲⠑⠨⠴"
+  expect in_english("(.25)") == "⠐⠣⠼⠲⠃⠑⠐⠜"
+  expect in_english(".5a") == "⠼⠲⠑⠰⠁"
+}
+
+test "no other point starts a number" {
+  expect in_english("No.5") == "⠠⠝⠕⠲⠼⠑"
+  expect in_english("...5") == "⠲⠲⠲⠼⠑"
+  expect in_english("2.1") == "⠼⠃⠲⠁"
+  expect in_english("2,.1") == "⠼⠃⠂⠲⠁"
+  expect in_english(". 5.") == "⠲ ⠼⠑⠲"
+}
+
 test "a letter after a number isn't read as a digit" {
   expect in_english("41") == "⠼⠙⠁"
   expect in_english("4a") == "⠼⠙⠰⠁"
