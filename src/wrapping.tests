@@ -1,4 +1,4 @@
-import ./samples { english }
+import ./samples { english, shown }
 
 test "lines are measured in cells, and not in characters" {
   expect wrap("pay ann now", english(), 8) == ["pay ann", "now"]
@@ -68,4 +68,35 @@ test "an amount that fits on a line is on one line, whatever is joined to it" (
     expect rest is not none
     unread = rest else ""
   }
+}
+
+// What comes before a point that has a digit after it.
+table Lead     | text: Str | is_decimal: Bool {
+  space        | " "       | true
+  dollar       | "$"       | true
+  bracket      | "("       | true
+  percent      | "%"       | true
+  comma        | ","       | true
+  abbreviation | "No"      | false
+  capital      | "A"       | false
+  accented     | "é"       | false
+  point        | "."       | false
+  leader       | "..."     | false
+}
+
+// An é and its point take 4 cells.
+type PointWidth = Int where 4 <= it <= 45
+
+// Each decimal is .5 and each number after a full stop is 7, so the dots show which was meant.
+test "wherever the lines break, a decimal point and a full stop don't pass for each other" (
+  leads: List<Lead>,
+  width: PointWidth,
+) {
+  text = leads.map(lead => "{lead.text}.{if lead.is_decimal { 5 } else { 7 }}").join("")
+  table = english()
+  felt = wrap(text, table, width).map(line => shown(table.translate(line))).join("\n")
+
+  // A number runs on through a comma, so a decimal after one needs no sign of its own.
+  expect felt.count("⠼⠲⠑") + felt.count("⠂⠲⠑") == leads.count(lead => lead.is_decimal)
+  expect not felt.contains("⠼⠲⠛")
 }

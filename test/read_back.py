@@ -37,6 +37,7 @@ TERMS = [
     "$3,600,000", "6.5%", "§ 2.1(b)", "§§ 4a-4j", "¶ 12(c)(iv)", "£1,250.75", "€0.05", ".5%", "1/3",
     "10b-5", "3.a", "7,b", "5A", "2nd", "4.e.1", "1, 2, a", "9:30", "2027-01-08", "[#17]", "2+2=4*1",
     "A&B's", "‘É’", '"net"', "“café”", "ann@b2b.example", "2019–20", "due—now!", "why?;",
+    "$.01", "(.25)", ".5a", "No.5", "café.5", "...5", ".25,.75", "5%-.5%",
     "THE QUICK BROWN FOX JUMPS OVER A LAZY DOG", "the quick brown fox jumps over a lazy dog",
 ]
 
@@ -45,8 +46,12 @@ def in_print(line):
     """Reads cells by the rules of English braille, and fails at any that mean nothing."""
     text = ""
     while line:
-        if number := re.match("⠼([⠁⠃⠉⠙⠑⠋⠛⠓⠊⠚][⠁⠃⠉⠙⠑⠋⠛⠓⠊⠚⠂⠲]*)(⠰(?=[⠁⠃⠉⠙⠑⠋⠛⠓⠊⠚]))?", line):
+        if number := re.match("⠼(⠲?[⠁⠃⠉⠙⠑⠋⠛⠓⠊⠚][⠁⠃⠉⠙⠑⠋⠛⠓⠊⠚⠂⠲]*)(⠰(?=[⠁⠃⠉⠙⠑⠋⠛⠓⠊⠚]))?", line):
             cells = number[0]
+            if number[1].startswith("⠲"):
+                assert not re.search(r"[\w.]$", text), "a full stop that reads as a decimal point"
+            else:
+                assert not re.search(r"(?<![\w.])\.$", text), "a decimal that reads as a whole number"
             text += "".join((DIGITS | SIGNS)[cell] for cell in number[1])
             assert not line.startswith("⠼", len(cells)), "one number that reads as two"
         else:
@@ -283,6 +288,9 @@ for paper in ["braille", "letter", "tabloid", "a4", "a3"]:
 
 # This has keys of three letters, and many parties with no obligations.
 check(made_up(700, 120), "braille")
+
+# The title and the names are read by the same rules as the obligations.
+check(("Sale at $.50", [".38 Arms", "Fund No.5"], [(".38 Arms", "Fund No.5", "added", ".5")]), "a4")
 
 # An amount that's longer than a line still reads as digits, on whichever side of a comma it's cut.
 for lead in ["", "1", "12", "123"]:
