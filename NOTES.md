@@ -8,9 +8,6 @@
   unchanged, changed, added and removed. A removed obligation is still drawn.
 - **Does "on every sheet" put every party on every sheet?** We read it as "the same key wherever the
   party appears". A sheet shows only the parties that its lines need.
-- **How should `$.50` and `.5%` be written?** We put the number sign after the point, where UEB puts
-  it before. A reader could take the point for a full stop, and read 50. Moving the sign would suit
-  UEB, but not "No.5" or every other code. Writing `$0.50` avoids it.
 - **Should a table be refused when two signs feel alike?** We only check letters, digits, and a
   number's comma and point, since real codes reuse other signs. The English table has one sign each
   for `?` and `“`, for `'` and `’`, and for `–` and `—`. With the older American `$ 256`, `$5` feels
@@ -33,6 +30,7 @@
    is owed, in the texture of its revision.
 5. The key comes before the diagrams, and no character of the deal is left out of it.
 6. I'm never handed part of a set of pages, or a set with pages left from an older version.
+7. An amount that starts with a decimal point never feels like a whole number after a full stop.
 
 ## Other rules
 - Obligations are numbered in the deal's order, so inserting one renumbers those after it.
@@ -49,8 +47,11 @@
 - The key shows only the textures that the deal uses. Its own words are English, without punctuation.
 - A word that's longer than a line is cut with no hyphen. An amount in it stays whole, with its
   currency or percent sign, unless the amount itself is longer than a line. Then it gets its number
-  sign again after the cut.
-- Only six-dot, uncontracted braille is written. A number runs on through commas and points.
+  sign again after the cut, before the point if the line starts with one and a digit.
+- No cut parts a leading point from its digit. If the table has a number sign, none parts the point
+  of `No.5` or `...5` from the character before it either.
+- Only six-dot, uncontracted braille is written. A number runs on through commas and points, so
+  `.25,.75` has one number sign.
 - A capital that the table doesn't list is the capital sign and the small letter, or just the small
   letter if there's no such sign.
 - A table is refused if a letter from a to z takes more than one cell, if any two of those letters
@@ -58,4 +59,5 @@
 - A table is also refused if a character could be taken for a digit, as when 5% would read as 530, or
   for the comma or the point between two digits. A sign that spells out a number after a number sign
   of its own, as ½ does, is allowed.
-- A heading, a number or a character that's too wide for the paper is refused.
+- A heading, a number or a character that's too wide for the paper is refused. So is a character that
+  doesn't fit on a line with the point that has to stay beside it.

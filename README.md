@@ -42,6 +42,11 @@ needs a to z, 0 to 9, and every other character in the deal. The entries `capita
 be read as part of a number. [examples/english.table](examples/english.table) is uncontracted
 English braille. Have a braille reader check it before you rely on it.
 
+A point starts a number when a digit comes directly after it, and neither a letter nor another point
+comes directly before it. The number sign then goes before the point, and isn't repeated after it, so
+`$.01` is ⠈⠎⠼⠲⠚⠁. The points of `No.5` and `...5` don't start a number, even where a long word is cut,
+and a point inside a number, as in `2.1`, gets no sign.
+
 ## How sure it is
 
 **Proved,** for every run that makes pages. The proofs start from the deal and the table as they were

@@ -161,10 +161,11 @@ pub spec fn Table.spells(self, text: Str, cells: [Cell]) -> Bool {
 
 // Callers have to refuse text with missing characters first, so that none is ever skipped.
 pub fn Table.translate(self, text: Str) -> List<Cell> {
+  characters = text.char_list()
   var output = List<Cell>(), in_number = false
-  for character in text.chars {
+  for at, character in characters {
     cells = @cells_of(character) else panic("the text was checked against the table")
-    if character is '0'..='9' {
+    if character is '0'..='9' or point_at(characters, at) == :leading {
       if not in_number { output.extend(@sign(:number)) }
       in_number = true
     } else if character is not ',' | '.' {
@@ -176,6 +177,28 @@ pub fn Table.translate(self, text: Str) -> List<Cell> {
   }
 
   output
+}
+
+// What a point with a digit after it is: as in $.01, as in 2.1, or as in No.5 and ...5.
+type PointKind = leading | inner | full_stop
+
+fn point_at(characters: [Char], at: Int) -> PointKind? {
+  if characters.get(at) != '.' or characters.get(at + 1) is not some('0'..='9') { return none }
+  before = characters.get(at - 1) else return :leading
+  if before is '0'..='9' { return :inner }
+  if before == '.' or ends_a_letter(before) { :full_stop } else { :leading }
+}
+
+// An accent that can't be composed with its letter is a character of its own.
+fn ends_a_letter(character: Char) -> Bool {
+  unicode.is_letter(character) or unicode.category(character) is :nonspacing_mark | :spacing_mark
+}
+
+// Returns false if a cut before this position would part a leading point from its digit, or leave a
+// full stop at the start of a line, where it would get the number sign.
+pub fn Table.can_cut(self, characters: [Char], at: Int) -> Bool {
+  if point_at(characters, at - 1) == :leading { return false }
+  point_at(characters, at) != :full_stop or not @signs.has(:number)
 }
 
 fn Table.starts_like_a_digit(self, cells: [Cell]) -> Bool {

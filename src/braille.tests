@@ -1,14 +1,10 @@
-import ./samples { english, english_text, shown }
+import ./samples { english, english_letters, english_text, lowered_digits, shown, unsigned }
 
 fn in_english(text: Str) -> Text { shown(english().translate(text)) }
 
 fn refusal(text: Str) -> Text {
   _ = Table.parse(text) catch mistake { return "{mistake.line_number else 0}: {mistake.message}" }
   "accepted"
-}
-
-fn english_letters() -> Text {
-  english_text.lines().filter(line => line.get(0) is some('a'..='z') and line[1] == ' ').join("\n")
 }
 
 test "letters, capitals and signs of several cells" {
@@ -34,6 +30,15 @@ test "no other point starts a number" {
   expect in_english("2.1") == "⠼⠃⠲⠁"
   expect in_english("2,.1") == "⠼⠃⠂⠲⠁"
   expect in_english(". 5.") == "⠲ ⠼⠑⠲"
+}
+
+test "a letter of any alphabet, with any accent, keeps a point from starting a number" {
+  table = Table.parse("{english_text}\nη 156\n\u{301} 45-34")
+  expect shown(table.translate("{each("é", "É", "η", "q\u{301}")}.5")).ends_with("⠲⠼⠑")
+}
+
+test "with no number sign, a leading point is just its own cell" {
+  expect shown(unsigned().translate(".5a")) == "⠨⠢⠁"
 }
 
 test "a letter after a number isn't read as a digit" {
@@ -118,8 +123,6 @@ test "with no number sign, no other character may have a digit's cell" {
   expect refusal("{table}\n$ 1246\n{each("", "letter 56")}")
     == "0: $ and 6 would feel the same in a number"
 }
-
-const lowered_digits = "1 2\n2 23\n3 25\n4 256\n5 26\n6 235\n7 2356\n8 236\n9 35\n0 356"
 
 test "a table with which 5% would feel like 530 is refused" {
   expect refusal("{english_letters()}\n{lowered_digits}\n% 25-356")

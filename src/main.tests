@@ -1,6 +1,6 @@
 // These tests run the real main on a simulated machine.
 import server/scenarios { CommandResult, check_all_or_nothing, read_file, run_command, write_file }
-import ./samples { english_text }
+import ./samples { english_text, unsigned_text }
 
 const small = "party: Ann\nparty: Bob\nchanged: Ann -> Bob: Pay $5.\n"
 
@@ -25,6 +25,32 @@ test "it saves the pages and prints the key" with scenarios {
     )
     expect read_file("pages/key-1.svg") is some(key) and key.contains("<title>key 1 of 1</title>")
     expect read_file("pages/sheet-1.svg") is some(sheet) and sheet.contains("width=\"210mm\"")
+  })
+}
+
+const lines_heading = "lines\nan arrow points to the party that is owed\n"
+const saved_two = "\nSaved 2 pages in pages.\n"
+
+fn printed_for(deal: Str, table: Str) -> Text {
+  write_file("deal", deal)
+  write_file("table", table)
+  outcome = run_command("deal --braille table --out pages")
+  expect outcome.exit_code == 0
+  outcome.stdout
+}
+
+test "a leading point is printed as it was written" with scenarios {
+  terms = "Issue stock, par value $.01, at .5% (.25) under No.5 and 2.1."
+  parties = "party: Buyer\nparty: Seller"
+  start = "parties\nbu Buyer\n  on sheet 1\nse Seller\n  on sheet 1\n\n{lines_heading}"
+  with_tool(() => {
+    deal = "title: Sale at $.50\n{parties}\nunchanged: Seller -> Buyer: {terms}"
+    expect printed_for(deal, english_text)
+      == "Sale at $.50\n\n{start}solid means unchanged\n\n"
+        + "obligations\n1 se to bu unchanged sheet 1\n  {terms}\n{saved_two}"
+    expect printed_for("{parties}\nchanged: Buyer -> Seller: Pay .5 of the price.", unsigned_text)
+      == "{start}dashed means changed\n\n"
+        + "obligations\n1 bu to se changed sheet 1\n  Pay .5 of the price.\n{saved_two}"
   })
 }
 

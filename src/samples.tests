@@ -13,6 +13,17 @@ pub const english_text: Str = embed "../examples/english.table"
 
 pub fn english() -> braille.Table { braille.Table.parse(english_text) }
 
+// A table with no number sign, whose digits are in the lower part of the cell.
+pub const unsigned_text = "{english_letters()}\n{lowered_digits}\ncapital 6\n. 46\n- 36"
+
+pub fn unsigned() -> braille.Table { braille.Table.parse(unsigned_text) }
+
+pub fn english_letters() -> Text {
+  english_text.lines().filter(line => line.get(0) is some('a'..='z') and line[1] == ' ').join("\n")
+}
+
+pub const lowered_digits = "1 2\n2 23\n3 25\n4 256\n5 26\n6 235\n7 2356\n8 236\n9 35\n0 356"
+
 // Shows cells as Unicode's braille patterns, and a blank cell as a space.
 pub fn shown(cells: [braille.Cell]) -> Text {
   cells.map(cell => "{Char.of(0x2800 + u32(cell)) else '?'}").join("").replace("\u{2800}", " ")

@@ -93,7 +93,7 @@ fn pieces(word: Str, table: braille.Table, max_cells: Int) -> List<Text> {
   found
 }
 
-// Returns a word's amounts, and each of its other characters alone. Half of an amount would read as
+// Returns a word's amounts, and each of its other units alone. Half of an amount would read as
 // another amount, so one is only divided if it's longer than a whole line.
 fn parts(word: Str, table: braille.Table, max_cells: Int) -> List<Text> {
   claim if succeeds { all_unspaced(result) == unspaced(word) }
@@ -101,21 +101,42 @@ fn parts(word: Str, table: braille.Table, max_cells: Int) -> List<Text> {
     every part in result { fits(part, table, max_cells) }
   }
 
+  word_units = units(word, table)
   var found = List<Text>(), in_amount = false
+  for at, unit in word_units {
+    invariant all_unspaced(found) == all_unspaced(word_units[..at])
+
+    if table.translate(unit).size > max_cells {
+      fail Mistake { message: "the braille for {unit} is too wide for the paper" }
+    }
+
+    was_in_amount = replace(edit in_amount, unit.char_list().all(is_in_amounts))
+    if was_in_amount and in_amount {
+      attach(edit found, unit, table, max_cells)
+    } else {
+      found.push(unit)
+    }
+  }
+
+  found
+}
+
+// Returns what's never cut: each character, or a point and the neighbor that says what it means.
+fn units(word: Str, table: braille.Table) -> List<Text> {
+  claim all_unspaced(result) == unspaced(word)
+
+  characters = word.char_list()
+  var found = List<Text>(), at = 0
   for character in word.chars {
     invariant all_unspaced(found) + unspaced(_rest) == unspaced(word)
 
-    alone = "{character}"
-    if table.translate(alone).size > max_cells {
-      fail Mistake { message: "the braille for {character} is too wide for the paper" }
+    if not table.can_cut(characters, at) and found.pop() is some(unit) {
+      found.push("{unit}{character}")
+    } else {
+      found.push("{character}")
     }
 
-    was_in_amount = replace(edit in_amount, is_in_amounts(character))
-    if was_in_amount and in_amount {
-      attach(edit found, alone, table, max_cells)
-    } else {
-      found.push(alone)
-    }
+    at += 1
   }
 
   found

@@ -1,4 +1,4 @@
-import ./samples { english, shown }
+import ./samples { english, shown, unsigned }
 
 test "lines are measured in cells, and not in characters" {
   expect wrap("pay ann now", english(), 8) == ["pay ann", "now"]
@@ -68,6 +68,17 @@ test "an amount that fits on a line is on one line, whatever is joined to it" (
     expect rest is not none
     unread = rest else ""
   }
+}
+
+test "a long word is cut after the point of No.5, and before the point of .5" {
+  expect wrap("Lot-No.5", english(), 9) == ["Lot-No.", "5"]
+  expect wrap("Lot-No.5", english(), 8) == ["Lot-N", "o.5"]
+  expect wrap("......5", english(), 5) == ["....", "..5"]
+  expect wrap(".25,.75", english(), 6) == [".25,", ".75"]
+}
+
+test "with no number sign, a cut before a full stop changes no dots, and is still made" {
+  expect wrap("Lot-No.5", unsigned(), 9) == ["Lot-No", ".5"]
 }
 
 // What comes before a point that has a digit after it.
