@@ -124,3 +124,20 @@ test "no run loses a file that it didn't write, whatever that's called" with sce
     expect read_file("pages/{name}") == text
   })
 }
+
+test "a table that puts the number sign into a digit is refused" with scenarios {
+  var in_every_digit = english_text.replace("number 3456", "")
+  for digit in 0..10 {
+    in_every_digit = in_every_digit.replace("\n{digit} ", "\n{digit} 3456-")
+  }
+
+  advice = "has to be one cell, so give any number sign in the number entry"
+  with_tool(() => {
+    write_file("deal", "party: Buyer\nparty: Seller\nunchanged: Buyer -> Seller: Pay under § 4a.")
+    write_file("all", in_every_digit)
+    write_file("one", english_text.replace("7 1245", "7 3456-1245"))
+    expect run_command("deal -b all -o pages") == refused(1, "all: the digit 0 {advice}")
+    expect run_command("deal -b one -o pages") == refused(1, "one: the digit 7 {advice}")
+    expect read_file("pages/key-1.svg") is none
+  })
+}
