@@ -164,6 +164,11 @@ fn entry(name: Str, given: Dots?) -> Text {
   if second is some(cell) { "{name} {first.dots}-{cell.dots}" } else { "{name} {first.dots}" }
 }
 
+fn digits_text(is_lowered: Bool) -> Text {
+  if is_lowered { return lowered_digits }
+  english_text.lines().filter(line => line.get(0) is some('0'..='9')).join("\n")
+}
+
 fn texts_up_to(length: Int, characters: Str) -> List<Text> {
   if length == 0 { return [""] }
   texts_up_to(length - 1, characters)
@@ -181,10 +186,9 @@ test "with any table that's accepted, texts that feel the same start with the sa
   point: Dots,
   percent: Dots,
 ) {
-  upper_digits = english_text.lines().filter(line => line.get(0) is some('0'..='9')).join("\n")
   entries = [
     english_letters(),
-    if is_lowered { lowered_digits } else { upper_digits },
+    digits_text(is_lowered),
     entry("capital", capital),
     entry("number", number),
     entry("letter", letter),
@@ -197,5 +201,26 @@ test "with any table that's accepted, texts that feel the same start with the sa
   for text in texts_up_to(3, "12aA.%") {
     amount = text[..text.skip(0, digit_set)]
     expect meanings.get_or_insert(table.translate(text), amount) == amount
+  }
+}
+
+// A reader knows a digit by its last cell, and reads on for as long as such cells follow.
+test "with any table that's accepted, a letter after a number doesn't read as another digit" (
+  is_lowered: Bool,
+  number: Dots?,
+  letter: Dots?,
+  in_digits: Dots?,
+) {
+  digit_entries = digits_text(is_lowered).lines().map(line => {
+    if in_digits is none { "{line}" } else { "{entry(line[..1], in_digits)}-{line[2..]}" }
+  })
+
+  entries = [english_letters(), entry("number", number), entry("letter", letter)]
+  table = Table.parse("{entries.join("\n")}\n{digit_entries.join("\n")}") catch _ { return }
+
+  digit_cells = digits.char_list().filter_map(digit => table.translate("{digit}").last())
+  four = table.translate("4")
+  for after in letters.chars {
+    expect not digit_cells.has(table.translate("4{after}")[four.size])
   }
 }
