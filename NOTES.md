@@ -11,8 +11,7 @@
 - **Should a table be refused when two signs feel alike?** We only check letters, digits, and a
   number's comma and point, since real codes reuse other signs. The English table has one sign each
   for `?` and `“`, for `'` and `’`, and for `–` and `—`. With the older American `$ 256`, `$5` feels
-  like `.5`. A table that puts the number sign in each digit, as in `1 3456-1`, gets no letter sign,
-  so a reader would take `4a` for 41.
+  like `.5`.
 - **Should a cut be marked?** An amount that's longer than a line, which has 29 cells on A4, feels like
   two numbers. Marking the cut would need a continuation sign in the table.
 - **Should a sheet say that two parties have more lines elsewhere?** Only the key does. Four or more
@@ -54,8 +53,8 @@
   `.25,.75` has one number sign.
 - A capital that the table doesn't list is the capital sign and the small letter, or just the small
   letter if there's no such sign.
-- A table is refused if a letter from a to z takes more than one cell, if any two of those letters
-  and the digits would feel the same, or if it has a number sign but no letter sign.
+- A table is refused if any two of a to z and 0 to 9 would feel the same, or if it has a number sign
+  but no letter sign.
 - A table is also refused if a character could be taken for a digit, as when 5% would read as 530, or
   for the comma or the point between two digits. A sign that spells out a number after a number sign
   of its own, as ½ does, is allowed.

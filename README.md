@@ -37,10 +37,12 @@ before its obligations. Both files are UTF-8, and skip blank lines and lines tha
 ## The braille table
 
 Each line has a character and its dots, such as `b 12`, `$ 4-234` for two cells, or `b ⠃`. The table
-needs a to z, 0 to 9, and every other character in the deal. The entries `capital`, `number` and
-`letter` are the signs that go before a capital, before a number, and before a letter that would
-be read as part of a number. [examples/english.table](examples/english.table) is uncontracted
-English braille. Have a braille reader check it before you rely on it.
+needs a to z and 0 to 9, at one cell each, and every other character in the deal. The entries
+`capital`, `number` and `letter` are the signs that go before a capital, before a number, and before
+a letter that would be read as part of a number. A sign may take several cells. Give the number sign
+in its own entry, since a table that puts it into a digit is refused.
+[examples/english.table](examples/english.table) is uncontracted English braille. Have a braille
+reader check it before you rely on it.
 
 A point starts a number when a digit comes directly after it, and neither a letter nor another point
 comes directly before it. The number sign then goes before the point, and isn't repeated after it, so

@@ -77,6 +77,14 @@ fn Table.check_alphabet(self) {
     if @only_cell(letter) is none { fail Mistake { message: "{letter} has to be one cell" } }
   }
 
+  for digit in digits.chars {
+    if @only_cell(digit) is none {
+      fail Mistake {
+        message: "the digit {digit} has to be one cell, so give any number sign in the number entry",
+      }
+    }
+  }
+
   if @signs.has(:number) and not @signs.has(:letter) {
     fail Mistake { message: "a number sign needs a letter sign too, to tell 4a from 41" }
   }

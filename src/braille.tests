@@ -106,6 +106,13 @@ test "a table that could confuse keys or numbers is refused" {
     == "0: a number sign needs a letter sign too, to tell 4a from 41"
 }
 
+test "each digit has to be one cell, though the number sign needn't be" {
+  digit = each(0..10)
+  expect refusal(english_text.replace("\n{digit} ", "\n{digit} {each("3456", "6-6")}-"))
+    == "0: the digit {digit} has to be one cell, so give any number sign in the number entry"
+  expect refusal(english_text.replace("number 3456", "number 3456-3456")) == "accepted"
+}
+
 test "a table with which 6.5 would feel like 645 is refused" {
   expect refusal(english_text.replace("4 145", "4 256"))
     == "0: . and 4 would feel the same in a number"
