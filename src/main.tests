@@ -28,7 +28,12 @@ test "it saves the pages and prints the key" with scenarios {
   })
 }
 
-const lines_heading = "lines\nan arrow points to the party that is owed\n"
+// The printed key as far as its textures, for parties that are all on the first sheet.
+fn on_one_sheet(parties: [Str]) -> Text {
+  entries = parties.map(party => "{party}\n  on sheet 1\n").join("")
+  "parties\n{entries}\nlines\nan arrow points to the party that is owed\n"
+}
+
 const saved_two = "\nSaved 2 pages in pages.\n"
 
 fn printed_for(deal: Str, table: Str) -> Text {
@@ -42,7 +47,7 @@ fn printed_for(deal: Str, table: Str) -> Text {
 test "a leading point is printed as it was written" with scenarios {
   terms = "Issue stock, par value $.01, at .5% (.25) under No.5 and 2.1."
   parties = "party: Buyer\nparty: Seller"
-  start = "parties\nbu Buyer\n  on sheet 1\nse Seller\n  on sheet 1\n\n{lines_heading}"
+  start = on_one_sheet(["bu Buyer", "se Seller"])
   with_tool(() => {
     deal = "title: Sale at $.50\n{parties}\nunchanged: Seller -> Buyer: {terms}"
     expect printed_for(deal, english_text)
@@ -139,5 +144,37 @@ test "a table that puts the number sign into a digit is refused" with scenarios 
     expect run_command("deal -b all -o pages") == refused(1, "all: the digit 0 {advice}")
     expect run_command("deal -b one -o pages") == refused(1, "one: the digit 7 {advice}")
     expect read_file("pages/key-1.svg") is none
+  })
+}
+
+test "a party whose key would feel like to or on takes its next choice" with scenarios {
+  with_tool(() => {
+    owner = """
+      party: The Owner
+      party: General Contractor
+      party: The Hospital
+      unchanged: The Owner -> General Contractor: Pay monthly.
+      """
+    expect printed_for(owner, english_text)
+      == on_one_sheet(["th The Owner", "gc General Contractor", "te The Hospital"])
+        + "solid means unchanged\n\nobligations\n1 th to gc unchanged sheet 1\n"
+        + "  Pay monthly.\n{saved_two}"
+
+    olive = """
+      party: Olive Nash
+      party: Tom Olsen
+      party: Ann Noble
+      party: Olive Fox
+      added: Olive Nash -> Tom Olsen: Pay rent.
+      """
+    expect printed_for(olive, english_text)
+      == on_one_sheet(["ol Olive Nash", "tm Tom Olsen", "an Ann Noble", "of Olive Fox"])
+        + "zigzag means added\n\nobligations\n1 ol to tm added sheet 1\n  Pay rent.\n{saved_two}"
+
+    danish = "party: Tønder\nparty: Buyer\nunchanged: Tønder -> Buyer: Ship the goods."
+    expect printed_for(danish, "{english_text}\nø 135")
+      == on_one_sheet(["tn Tønder", "bu Buyer"])
+        + "solid means unchanged\n\nobligations\n1 tn to bu unchanged sheet 1\n"
+        + "  Ship the goods.\n{saved_two}"
   })
 }
