@@ -58,7 +58,9 @@ pub fn make(deal: Deal, table: braille.Table, paper: Paper) -> Booklet {
   }
 
   claim if succeeds {
-    every key in result.party_keys { table.spells(key.print, key.cells) }
+    every key in result.party_keys {
+      table.spells(key.print, key.cells) and not keys.feels_like_a_word(key, table)
+    }
   }
 
   claim if succeeds {

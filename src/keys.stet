@@ -15,6 +15,11 @@ pub spec fn are_distinct(keys: [Key]) -> Bool {
   }
 }
 
+// These words stand beside keys, as in "1 bu to se" and "on sheet 1".
+pub spec fn feels_like_a_word(key: Key, table: braille.Table) -> Bool {
+  table.spells("to", key.cells) or table.spells("on", key.cells)
+}
+
 // Returns a key for each name. A key depends only on the names before it, so a party that's added
 // to the end of a later draft changes nobody else's.
 pub fn invent(names: [Text], table: braille.Table) -> List<Key> {
@@ -26,6 +31,9 @@ pub fn invent(names: [Text], table: braille.Table) -> List<Key> {
   }
 
   claim if succeeds { are_distinct(result) }
+  claim if succeeds {
+    every key in result { not feels_like_a_word(key, table) }
+  }
 
   var keys = List<Key>(), taken = Set<List<Cell>>(), spares_used = 0
   for name in names {
