@@ -18,13 +18,13 @@
   lines between two parties are often split, and seven always are.
 - **Should a heading name the deal?** It only says "sheet 1 of 2", so loose sheets of two drafts can't
   be told apart.
-- **May a key be one of the key's own words?** Tom Olsen gets `to`, as in "1 to to an".
 
 ## Rules that must always hold
 1. The braille is always full size, and has clear paper around it.
 2. No line crosses another, and there's room for my fingertip between any two separate things.
    A line never comes back to itself, and only comes near its own boxes where it starts and ends.
-3. Each party has one key, which feels like no other party's and is the same on every sheet.
+3. Each party has one key, which is the same on every sheet. It feels like no other party's, and
+   never like `to` or `on`.
 4. Every obligation is on exactly one sheet. Its line runs from the party that owes to the party that
    is owed, in the texture of its revision.
 5. The key comes before the diagrams, and no character of the deal is left out of it.
@@ -36,6 +36,8 @@
 - A key is two letters from the party's name where possible, and three once the pairs run out. It
   depends only on the parties listed before it. A deal is refused once the three-letter keys run out
   too, which takes over 18,000 parties.
+- A party whose key would feel like `to` or `on` takes its next choice, so The Owner gets `th`. Other
+  words, such as `an` and `of`, can be keys.
 - A soft line break, a page break or a lone CR ends a line in either file, as a new line does.
 - Party names match whatever their case, and can't contain `:` or `->`. A party can't owe itself.
 - A party with no obligations still gets a box, wherever there's room.

@@ -61,8 +61,8 @@ read, and stop at each page's list of strokes, beads, arrowheads and braille cel
 - Every obligation is on exactly one sheet's page, with its own number, an arrowhead and its
   revision's thickness of stroke or bead. It's only tested that the number is beside its line, and
   that the line is an unbroken run of solid ink, dashes, zigzags or dots.
-- Every party has a box on some sheet. Each of its boxes has the same key of two or three cells, and
-  no two parties' keys have the same cells.
+- Every party has a box on some sheet. Each of its boxes has the same key of two or three cells. No
+  key has the same cells as another party's, or as the word `to` or `on`.
 - The key has the title. It has each party's key and name, and just the sheets that have its box. It
   has each obligation's number, parties, revision and text, and the number in its sheet's heading.
 - The key's pages come first, and have all of those characters other than spaces, once each and in

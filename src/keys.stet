@@ -35,9 +35,12 @@ pub fn invent(names: [Text], table: braille.Table) -> List<Key> {
     every key in result { not feels_like_a_word(key, table) }
   }
 
-  var keys = List<Key>(), taken = Set<List<Cell>>(), spares_used = 0
+  reserved = [table.translate("to"), table.translate("on")]
+  var keys = List<Key>(), taken = Set.of(reserved), spares_used = 0
   for name in names {
     invariant every key in keys { taken.has(key.cells) }
+    invariant every word in reserved { taken.has(word) }
+    invariant every key in keys { not reserved.has(key.cells) }
 
     var ideas = ideas_for(name, table).reversed()
     loop {

@@ -20,9 +20,10 @@ test "letters that differ only in print don't make different keys" {
 }
 
 test "keys take a third letter once the pairs run out" {
-  keys = printed(List.filled(26 * 26 + 2, "Fund"))
-  expect keys[..26 * 26].all(key => key.size == 2)
-  expect keys[26 * 26..] == ["aaa", "aab"]
+  pairs = 26 * 26 - 2
+  keys = printed(List.filled(pairs + 2, "Fund"))
+  expect keys[..pairs].all(key => key.size == 2 and key != "to" and key != "on")
+  expect keys[pairs..] == ["aaa", "aab"]
 }
 
 test "the spare keys end at zzz" {
