@@ -1,23 +1,10 @@
 # Notes
 
 ## Open questions about the spec
-- **How wide is a fingertip?** The spec gives no sizes. We keep 10 mm between separate things, and
-  use braille with 1.5 mm dots, 2.5 mm apart, in cells 6 mm apart and lines 10 mm apart. No page has
-  been tried on an embosser or by a braille reader yet.
-- **Which revisions are there?** The spec only says "which ones changed". We tell four apart:
-  unchanged, changed, added and removed. A removed obligation is still drawn.
-- **Does "on every sheet" put every party on every sheet?** We read it as "the same key wherever the
-  party appears". A sheet shows only the parties that its lines need.
-- **Should a table be refused when two signs feel alike?** We only check letters, digits, and a
-  number's comma and point, since real codes reuse other signs. The English table has one sign each
-  for `?` and `“`, for `'` and `’`, and for `–` and `—`. With the older American `$ 256`, `$5` feels
-  like `.5`.
-- **Should a cut be marked?** An amount that's longer than a line, which has 29 cells on A4, feels like
-  two numbers. Marking the cut would need a continuation sign in the table.
-- **Should a sheet say that two parties have more lines elsewhere?** Only the key does. Four or more
-  lines between two parties are often split, and seven always are.
-- **Should a heading name the deal?** It only says "sheet 1 of 2", so loose sheets of two drafts can't
-  be told apart.
+- **Should a row of dots count as part of the amount after it?** Digits, commas, points, and currency
+  and percent signs with nothing else between them are taken for one amount. So on A4, 24 dots and
+  then `$3,600,000` are longer than a line, and are cut after `$3,`. A space before the amount avoids
+  it. Mending it would move cuts for every table, even one with no number sign.
 
 ## Rules that must always hold
 1. The braille is always full size, and has clear paper around it.
@@ -32,6 +19,9 @@
 7. An amount that starts with a decimal point never feels like a whole number after a full stop.
 
 ## Other rules
+- Braille has dots of 1.5 mm, 2.5 mm apart, in cells 6 mm apart and lines 10 mm apart.
+- A sheet shows only the parties that its lines need. Only the key tells of lines on other sheets.
+- A heading is just "key 1 of 3" or "sheet 1 of 2", and doesn't name the deal.
 - Obligations are numbered in the deal's order, so inserting one renumbers those after it.
 - A key is two letters from the party's name where possible, and three once the pairs run out. It
   depends only on the parties listed before it. A deal is refused once the three-letter keys run out
@@ -47,8 +37,8 @@
 - A party tends to keep its place from sheet to sheet, but moves if that makes lines shorter.
 - The key shows only the textures that the deal uses. Its own words are English, without punctuation.
 - A word that's longer than a line is cut with no hyphen. An amount in it stays whole, with its
-  currency or percent sign, unless the amount itself is longer than a line. Then it gets its number
-  sign again after the cut, before the point if the line starts with one and a digit.
+  currency or percent sign, unless the amount itself is longer than a line. Then it's cut with no
+  mark, and gets its number sign again, which goes before the point if the rest starts like `.25`.
 - No cut parts a leading point from its digit. If the table has a number sign, none parts the point
   of `No.5` or `...5` from the character before it either.
 - Only six-dot, uncontracted braille is written. A number runs on through commas and points, so
@@ -60,5 +50,7 @@
 - A table is also refused if a character could be taken for a digit, as when 5% would read as 530, or
   for the comma or the point between two digits. A sign that spells out a number after a number sign
   of its own, as ½ does, is allowed.
+- No other table is refused for signs that feel alike. The English one has the same cells for `?` and
+  `“`, for `'` and `’`, and for `–` and `—`.
 - A heading, a number or a character that's too wide for the paper is refused. So is a character that
   doesn't fit on a line with the point that has to stay beside it.

@@ -19,8 +19,11 @@ raised. To proofread a page, open it in a browser and hover over the braille to 
   are replaced. If it holds anything else, even a drawing that's named like a page, it's left alone
   and the run fails. It can't be a link or `.`. The whole folder is swapped for a new one, so a file
   that's put in it during a run is lost.
+- Replacing pages resets their permissions, and the folder's group-write and setgid bits. So keep
+  private pages in a private folder, which stays private.
 - The exit code is 1 for a mistake in an input, 2 for a wrong option or a file that can't be read,
-  and 3 if the pages couldn't be saved.
+  and 3 if the pages couldn't be saved. Exit code 101 with a complaint about standard output comes
+  after the pages are saved, so only the printed key is lost.
 
 ## The deal
 
@@ -83,14 +86,16 @@ read, and stop at each page's list of strokes, beads, arrowheads and braille cel
 - Reading the two files, and translating print to cells. The proofs only say that a page has the
   cells that the translator gives. So it's only tested that a key feels the same in a line of the key
   as in its box.
-- That a table is refused if it would make something else feel like a number's digits.
+- That a decimal point and a full stop don't pass for each other, wherever a line is cut.
+- That a table is refused if a digit takes several cells, or if it would make something else feel
+  like a number's digits.
 - The key's samples of the textures, and the key that's printed as plain text.
 - Turning cells into dots, and shapes into SVG. The places for dots are proved to be at least 2.5 mm
   apart within a cell and 3.5 mm between cells, but not their size and position in the file.
 - The files sort in reading order. After a crash or a full disk, the folder has the old pages or the
   new ones, and never a mixture. A folder with other files in it is left alone.
 - test/read_back.py measures and decodes the saved SVG from its shapes, and compares it with the deal.
-  That covers every character of the English table, and terms such as `$3,600,000`, `6.5%` and
-  `§ 2.1(b)`.
+  That covers every character of the English table, and terms such as `$3,600,000`, `$.01`, `6.5%`
+  and `§ 2.1(b)`.
 
 No page has been tried on an embosser or by a braille reader yet.
