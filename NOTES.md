@@ -1,10 +1,7 @@
 # Notes
 
 ## Open questions about the spec
-- **Should a row of dots count as part of the amount after it?** Digits, commas, points, and currency
-  and percent signs with nothing else between them are taken for one amount. So on A4, 24 dots and
-  then `$3,600,000` are longer than a line, and are cut after `$3,`. A space before the amount avoids
-  it. Mending it would move cuts for every table, even one with no number sign.
+None.
 
 ## Rules that must always hold
 1. The braille is always full size, and has clear paper around it.
@@ -17,15 +14,26 @@
 5. The key comes before the diagrams, and no character of the deal is left out of it.
 6. I'm never handed part of a set of pages, or a set with pages left from an older version.
 7. An amount that starts with a decimal point never feels like a whole number after a full stop.
+8. From draft to draft, a party keeps its key and an obligation keeps its number, on the sheets and in
+   the key, and neither ever passes to another.
+9. No difference goes untold. Every obligation of the previous draft is either there word for word, or
+   marked changed or removed with its old wording in the key.
 
 ## Other rules
 - Braille has dots of 1.5 mm, 2.5 mm apart, in cells 6 mm apart and lines 10 mm apart.
 - A sheet shows only the parties that its lines need. Only the key tells of lines on other sheets.
 - A heading is just "key 1 of 3" or "sheet 1 of 2", and doesn't name the deal.
-- Obligations are numbered in the deal's order, so inserting one renumbers those after it.
+- The oldest draft's obligations are numbered in its order. So without `--after`, inserting one
+  renumbers those after it.
+- Wording is the same apart from spacing if it has the same words in the same order. So `$1 000` for
+  `$1000` is a change, and so is `’` for `'`, even if the table gives both the same cells.
+- A new title, or a name in another case, isn't listed under "changes". A party that's renamed is
+  removed and added, and so are its obligations.
+- A character that the table lacks is reported with its file but no line, since it's the table that
+  needs mending. The deal's are reported first, and then those shown from the draft before it.
 - A key is two letters from the party's name where possible, and three once the pairs run out. It
-  depends only on the parties listed before it. A deal is refused once the three-letter keys run out
-  too, which takes over 18,000 parties.
+  depends only on the name as it was first spelled, and the parties that appeared before it. A draft
+  is refused once the three-letter keys run out too, which takes over 18,000 parties in all drafts.
 - A party whose key would feel like `to` or `on` takes its next choice, so The Owner gets `th`. Other
   words, such as `an` and `of`, can be keys.
 - A soft line break, a page break or a lone CR ends a line in either file, as a new line does.
@@ -39,6 +47,8 @@
 - A word that's longer than a line is cut with no hyphen. An amount in it stays whole, with its
   currency or percent sign, unless the amount itself is longer than a line. Then it's cut with no
   mark, and gets its number sign again, which goes before the point if the rest starts like `.25`.
+- A row of dots shouldn't count as part of an amount. For now it does, and the owner has chosen to
+  leave those cuts alone.
 - No cut parts a leading point from its digit. If the table has a number sign, none parts the point
   of `No.5` or `...5` from the character before it either.
 - Only six-dot, uncontracted braille is written. A number runs on through commas and points, so

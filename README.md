@@ -52,6 +52,9 @@ comes directly before it. The number sign then goes before the point, and isn't 
 `$.01` is ⠈⠎⠼⠲⠚⠁. The points of `No.5` and `...5` don't start a number, even where a long word is cut,
 and a point inside a number, as in `2.1`, gets no sign.
 
+Put a space between a row of dots and an amount. Without one they're taken for one long amount, so on
+A4, 24 dots and then `$3,600,000` are cut after `$3,`. The space avoids that.
+
 ## How sure it is
 
 **Proved,** for every run that makes pages. The proofs start from the deal and the table as they were
