@@ -34,8 +34,9 @@ raised. To proofread a page, open it in a browser and hover over the braille to 
     changed: Buyer -> Seller: Pay $3,600,000 (was $3,800,000).
 
 The title is optional. Each obligation starts with its revision, which sets the texture of its line:
-`unchanged` is solid, `changed` is dashed, `added` is a zigzag and `removed` is dotted. List a party
-before its obligations. Both files are UTF-8, and skip blank lines and lines that start with `//`.
+`unchanged` is solid, `changed` is dashed, `added` is a zigzag and `removed` is dotted. A line that
+starts with `owes` has no revision mark, and is drawn as unchanged. List a party before its
+obligations. The deal and the table are UTF-8, and skip blank lines and lines that start with `//`.
 
 ## The braille table
 

@@ -25,7 +25,7 @@ pub fn parse(text: Str) -> Deal {
   reader.deal
 }
 
-const line_starts = "expected title:, party:, unchanged:, changed:, added: or removed:"
+const line_starts = "expected title:, party:, owes:, unchanged:, changed:, added: or removed:"
 
 fn Reader.add_line(edit self, line: source.Line) {
   (start, some(rest)) = line.text.cut(':') else fail line.mistake(line_starts)
@@ -35,9 +35,13 @@ fn Reader.add_line(edit self, line: source.Line) {
   } else if word == "party" {
     @add_party(line, rest.trim())
   } else {
-    revision = Revision.from_name(word) else fail line.mistake(line_starts)
-    @add_obligation(line, revision, rest)
+    @add_obligation(line, word, rest)
   }
+}
+
+fn revision_for(line: source.Line, word: Str) -> Revision {
+  if word == "owes" { return :unchanged }
+  Revision.from_name(word) else fail line.mistake(line_starts)
 }
 
 fn Reader.set_title(edit self, line: source.Line, title: Str) {
@@ -58,8 +62,9 @@ fn Reader.add_party(edit self, line: source.Line, name: Str) {
   @deal.parties.push(name)
 }
 
-fn Reader.add_obligation(edit self, line: source.Line, revision: Revision, rest: Str) {
-  form = "expected {revision.name}: PARTY -> PARTY: what is owed"
+fn Reader.add_obligation(edit self, line: source.Line, word: Str, rest: Str) {
+  revision = revision_for(line, word)
+  form = "expected {word}: PARTY -> PARTY: what is owed"
   (names, some(text)) = rest.cut(':') else fail line.mistake(form)
   (from_name, some(to_name)) = names.cut_text("->") else fail line.mistake(form)
   if from_name.is_blank() or to_name.is_blank() or text.is_blank() { fail line.mistake(form) }

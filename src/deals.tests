@@ -31,9 +31,15 @@ test "every obligation is kept in order, even a repeated one" (steps: List<(Revi
   expect parse(text).obligations == expected
 }
 
+test "owes means unchanged" {
+  parties = "party: a\nparty: b\n"
+  expect parse("{parties}Owes: a -> b: pay") == parse("{parties}unchanged: a -> b: pay")
+  expect refusal("{parties}owes: a -> b") == "3: expected owes: PARTY -> PARTY: what is owed"
+}
+
 test "a bad title or party is refused" {
   expect refusal("") == "0: it lists no parties"
-  expect refusal(each("hello", "owes: a -> b: pay")) == "1: {line_starts}"
+  expect refusal(each("hello", "pays: a -> b: pay")) == "1: {line_starts}"
   expect refusal("title:") == "1: the title is blank"
   expect refusal("title: a\ntitle: b") == "2: there's already a title"
   expect refusal("party: ") == "1: the party has no name"
