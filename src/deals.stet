@@ -5,7 +5,11 @@ import ./source { Mistake }
 pub type Revision = unchanged | changed | added | removed
 
 // `from` owes `to`. Both are positions in the deal's list of parties.
-pub data Obligation { from: Size, to: Size, revision: Revision, text: Text } where from != to
+pub data Obligation { number: Size, from: Size, to: Size, revision: Revision, text: Text }
+  where from != to
+
+// The number beside the obligation's line.
+pub fn Obligation.label(self) -> Text { "{@number}" }
 
 pub data Deal { title: Text? = none, parties: List<Text> = [], obligations: List<Obligation> = [] }
 
@@ -18,6 +22,7 @@ pub fn Deal.wording(self) -> Text {
 // The deal so far, and each party's position by its name, whatever its case.
 type Reader { deal: Deal = Deal {}, positions: Map<Text, Size> = Map() }
 
+// Obligations are numbered from 1, in the order of their lines.
 pub fn parse(text: Str) -> Deal {
   var reader = Reader {}
   for line in source.lines(text) { reader.add_line(line) }
@@ -72,7 +77,8 @@ fn Reader.add_obligation(edit self, line: source.Line, word: Str, rest: Str) {
   from = @position_of(line, from_name.trim())
   to = @position_of(line, to_name.trim())
   if from == to { fail line.mistake("{from_name.trim()} can't owe itself") }
-  @deal.obligations.push(Obligation { from, to, revision, text: text.trim() })
+  number = @deal.obligations.size + 1
+  @deal.obligations.push(Obligation { number, from, to, revision, text: text.trim() })
 }
 
 fn Reader.position_of(self, line: source.Line, name: Str) -> Size {

@@ -14,7 +14,9 @@ test "a deal is read, whatever the case and spacing of its names" {
   expect deal == Deal {
     title: "Sale: draft 2",
     parties: ["Big Buyer", "Seller"],
-    obligations: [Obligation { from: 0, to: 1, revision: :changed, text: "pay at 9:30 -> noon" }],
+    obligations: [
+      Obligation { number: 1, from: 0, to: 1, revision: :changed, text: "pay at 9:30 -> noon" },
+    ],
   }
 
   expect deal.wording() == "Sale: draft 2 Big Buyer Seller pay at 9:30 -> noon"
@@ -25,7 +27,7 @@ test "every obligation is kept in order, even a repeated one" (steps: List<(Revi
   for (revision, is_forward) in steps {
     text.add("{revision.name}: {if is_forward { "a -> b" } else { "b -> a" }}: pay\n")
     (from, to) = if is_forward { (0, 1) } else { (1, 0) }
-    expected.push(Obligation { from, to, revision, text: "pay" })
+    expected.push(Obligation { number: expected.size + 1, from, to, revision, text: "pay" })
   }
 
   expect parse(text).obligations == expected
@@ -57,5 +59,6 @@ test "a bad obligation is refused" {
 
 test "a comment doesn't swallow the obligation on the line after it" {
   deal = parse("party: a\nparty: b\n// New in draft 2.\u{2028}added: a -> b: pay\n")
-  expect deal.obligations == [Obligation { from: 0, to: 1, revision: :added, text: "pay" }]
+  expect deal.obligations
+    == [Obligation { number: 1, from: 0, to: 1, revision: :added, text: "pay" }]
 }

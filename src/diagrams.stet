@@ -3,7 +3,7 @@ part proofs/diagrams
 
 import ./braille
 import ./courses { Course, line_reach }
-import ./deals { Deal, Revision }
+import ./deals { Deal, Obligation, Revision }
 import ./geometry { Point, Rect, between, fingertip }
 import ./grids { Seat }
 import ./keys { Key }
@@ -18,23 +18,21 @@ import ./textures
 
 const outline_radius = 8
 
-// Obligations are numbered from 1, in the deal's order.
-pub fn number_of(obligation: Size) -> Text { "{obligation + 1}" }
-
-pub spec fn is_label_width(width: Int, obligation: Size, table: braille.Table) -> Bool {
-  print = number_of(obligation)
+pub spec fn is_label_width(width: Int, obligation: Obligation, table: braille.Table) -> Bool {
+  print = obligation.label()
   table.translate(print) returns _ and width == braille_width(table.translate(print).size)
 }
 
 pub fn label_widths(deal: Deal, table: braille.Table) -> List<Int> {
   claim result.size == deal.obligations.size
-  claim every n in 0..result.size { is_label_width(result[n], n, table) }
+  claim every n in 0..result.size { is_label_width(result[n], deal.obligations[n], table) }
 
-  List.filled_by(deal.obligations.size, n => braille_width(table.translate(number_of(n)).size))
+  deal.obligations.map(obligation => braille_width(table.translate(obligation.label()).size))
 }
 
-pub spec fn has_room_for_number(line: Line, table: braille.Table) -> Bool {
-  print = number_of(line.obligation)
+pub spec fn has_room_for_number(line: Line, deal: Deal, table: braille.Table) -> Bool {
+  obligation = deal.obligations.get(line.obligation) else return false
+  print = obligation.label()
   table.translate(print) returns _
     and routes.holds_braille(line.route.label, braille_width(table.translate(print).size))
 }
@@ -70,7 +68,7 @@ spec fn is_line(figure: Figure, line: Line, deal: Deal, table: braille.Table) ->
   some(:writing(number)) = figure.marks.last() else return false
   figure.role == :line(obligation.from, obligation.to, line.route.course)
     and is_arrow(figure.marks[..figure.marks.size - 1], line.route.course, obligation.revision)
-    and table.spells(number_of(line.obligation), number.cells)
+    and table.spells(obligation.label(), number.cells)
 }
 
 // A shaft in the revision's texture, which leaves out no leg, and then the arrowhead.
@@ -86,7 +84,7 @@ spec fn inks(shapes: [Mark], point: Point) -> Bool {
 }
 
 pub fn figures(sheet: Sheet, deal: Deal, party_keys: [Key], table: braille.Table) -> List<Figure> {
-  proved require every line in sheet.lines { has_room_for_number(line, table) }
+  proved require every line in sheet.lines { has_room_for_number(line, deal, table) }
   proved require every key in party_keys { key.cells.size <= keys.longest }
   proved require every line in sheet.lines { line.has_parties_from(deal) }
   claim is_readable_body(sheet.paper, result)
@@ -124,12 +122,14 @@ fn box_figure(party: Size, seat: Seat, deal: Deal, party_keys: [Key]) -> Figure 
 }
 
 fn line_figure(line: Line, deal: Deal, table: braille.Table) -> Figure {
-  proved require has_room_for_number(line, table), line.is_sound(), line.has_parties_from(deal)
+  proved require has_room_for_number(line, deal, table),
+    line.is_sound(),
+    line.has_parties_from(deal)
   claim is_line(result, line, deal, table)
   claim keeps_to_route(result, line)
 
   obligation = deal.obligations[line.obligation]
-  print = number_of(line.obligation)
+  print = obligation.label()
   corner = Point { x: line.route.label.left, y: line.route.label.top }
   label = marks.write(print, corner, table)
   Figure {

@@ -47,3 +47,12 @@ test "a line has its obligation's number" {
     .filter(figure => figure.role is :line(1, 0, _))
   expect lines.map(line => braille_in(line)) == [["⠼⠁"]]
 }
+
+test "a line's number is its obligation's own, and not its place in the deal" {
+  var deal = deal_of([Debt { from: 1, to: 0, revision: :changed }])
+  deal.obligations[0].number = 120
+  lines = drawn(deal, :a4, keys.invent(deal.parties, english()))[0]
+    .filter(figure => figure.role is :line(1, 0, _))
+  expect lines.map(line => braille_in(line)) == [["⠼⠁⠃⠚"]]
+  expect label_widths(deal, english()) == [braille_width(4)]
+}

@@ -93,7 +93,8 @@ fn Job.next_sheet(self, edit waiting: List<Size>, last_seats: Seating) -> Sheet 
 
   sheet = @fill_sheet(far_corners(obligations[0], seats), edit waiting)
   if sheet.lines.is_empty() {
-    fail Mistake { message: "the number of obligation {waiting[0] + 1} is too wide for the paper" }
+    number = obligations[0].number
+    fail Mistake { message: "the number of obligation {number} is too wide for the paper" }
   }
 
   sheet

@@ -114,3 +114,12 @@ test "a wide number gets a longer line, and one that can't fit is refused" {
     ..,
   }
 }
+
+test "a number that's too wide is named as the key would give it" {
+  var deal = debts([(0, 1)])
+  deal.obligations[0].number = 120
+  expect sheets_for(deal, :a4, label_cells: 40) fails Mistake {
+    message: "the number of obligation 120 is too wide for the paper",
+    ..,
+  }
+}

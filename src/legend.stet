@@ -1,7 +1,6 @@
 // The key that comes before the diagrams. Its own words use only a to z and 0 to 9, which every
 // table has.
 import ./deals { Deal, Revision }
-import ./diagrams { number_of }
 import ./keys { Key }
 import ./sheets { Sheet }
 import ./textures
@@ -44,7 +43,7 @@ spec fn tells_of_obligation(
   :item(head, detail) = entry else return false
   detail == owed.text and any at, sheet in sheets {
     sheet.has_line(n)
-      and head == "{n + 1} {from.print} to {to.print} {owed.revision.name} sheet {at + 1}"
+      and head == "{owed.number} {from.print} to {to.print} {owed.revision.name} sheet {at + 1}"
   }
 }
 
@@ -124,7 +123,7 @@ fn obligation_entries(deal: Deal, party_keys: [Key], sheets: [Sheet]) -> List<En
   List.filled_by(deal.obligations.size, n => {
     owed = deal.obligations[n]
     ends = "{party_keys[owed.from].print} to {party_keys[owed.to].print}"
-    Entry.item("{number_of(n)} {ends} {owed.revision.name} sheet {positions[n] + 1}", owed.text)
+    Entry.item("{owed.number} {ends} {owed.revision.name} sheet {positions[n] + 1}", owed.text)
   })
 }
 

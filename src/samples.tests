@@ -43,9 +43,11 @@ pub data Debt { from: Party, to: Party, revision: Revision }
 
 // Debts of a party to itself are left out, since the deal's reader refuses them.
 pub fn deal_of(debts: [Debt]) -> Deal {
-  obligations = debts.filter(debt => debt.from != debt.to).map(debt => {
-    Obligation { from: debt.from, to: debt.to, revision: debt.revision, text: "Pay." }
-  })
+  var obligations = List<Obligation>()
+  for Debt { from, to, revision } in debts {
+    if from == to { continue }
+    obligations.push(Obligation { number: obligations.size + 1, from, to, revision, text: "Pay." })
+  }
 
   Deal { parties: List.filled_by(12, party => "Party {party}"), obligations }
 }

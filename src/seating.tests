@@ -1,7 +1,7 @@
 import ./grids { Grid }
 
 fn owing(pairs: [(Size, Size)]) -> List<Obligation> {
-  pairs.map(((from, to)) => Obligation { from, to, revision: :added, text: "pay" })
+  pairs.map(((from, to)) => Obligation { number: 1, from, to, revision: :added, text: "pay" })
 }
 
 test "parties that have most to do with each other share a sheet" {
