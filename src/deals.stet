@@ -11,6 +11,10 @@ pub data Obligation { number: Size, from: Size, to: Size, revision: Revision, te
 // The number beside the obligation's line.
 pub fn Obligation.label(self) -> Text { "{@number}" }
 
+pub fn Obligation.has_parties_of(self, other: Obligation) -> Bool {
+  @from == other.from and @to == other.to
+}
+
 pub data Deal { title: Text? = none, parties: List<Text> = [], obligations: List<Obligation> = [] }
 
 // Every word that the assistant wrote for the reader.

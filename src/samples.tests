@@ -77,3 +77,37 @@ pub fn key_for(text: Str, paper: Paper) -> List<Entry> {
   sheets = layout.lay_out(deal, paper, diagrams.label_widths(deal, english()))
   legend.entries(deal, keys.invent(deal.parties, english()), sheets)
 }
+
+// So few words that obligations often share some, or all.
+pub type Word = pay | rent | now | the | tax | late
+
+pub data Clause { is_reversed: Bool, first: Word, rest: List<Word> }
+
+pub fn Clause.text(self) -> Text {
+  ([@first] + @rest.first_items(5)).map(word => word.name).join(" ")
+}
+
+// A slow model of matching. Each obligation is who owes whom, and its wording.
+pub fn plain_matches(earlier: [(Text, Text)], later: [(Text, Text)]) -> List<Size?> {
+  var pairs = List<(Bool, Int, Size, Size)>()
+  for at, (parties, text) in earlier {
+    for line, (later_parties, later_text) in later {
+      if parties != later_parties { continue }
+      words = Set.of(text.split(' ').list())
+      later_words = Set.of(later_text.split(' ').list())
+      shared = words.intersection(later_words).size
+      if text == later_text {
+        pairs.push((false, 0, at, line))
+      } else if 2 * shared >= words.size or 2 * shared >= later_words.size {
+        pairs.push((true, -shared, at, line))
+      }
+    }
+  }
+
+  var matches = List<Size?>.filled(earlier.size, none)
+  for (_, _, at, line) in pairs.sorted() {
+    if matches[at] is none and not matches.has(line) { matches[at] = line }
+  }
+
+  matches
+}
