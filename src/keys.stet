@@ -20,9 +20,8 @@ pub spec fn feels_like_a_word(key: Key, table: braille.Table) -> Bool {
   table.spells("to", key.cells) or table.spells("on", key.cells)
 }
 
-// Returns a key for each name. A key depends only on the names before it, so a party that's added
-// to the end of a later draft changes nobody else's.
-pub fn invent(names: [Text], table: braille.Table) -> List<Key> {
+// Returns a key for each name, which is its first choice that hasn't been given already.
+pub fn invent(names: [Text], table: braille.Table, given: [Key] = []) -> List<Key> {
   claim if succeeds { result.size == names.size }
   claim if succeeds {
     every key in result {
@@ -37,6 +36,7 @@ pub fn invent(names: [Text], table: braille.Table) -> List<Key> {
 
   reserved = [table.translate("to"), table.translate("on")]
   var keys = List<Key>(), taken = Set.of(reserved), spares_used = 0
+  for key in given { _ = taken.add(key.cells) }
   for name in names {
     invariant every key in keys { taken.has(key.cells) }
     invariant every word in reserved { taken.has(word) }
