@@ -5,8 +5,14 @@ import ./source { Mistake }
 pub type Revision = unchanged | changed | added | removed
 
 // `from` owes `to`. Both are positions in the deal's list of parties.
-pub data Obligation { number: Size, from: Size, to: Size, revision: Revision, text: Text }
-  where from != to
+pub data Obligation {
+  number: Size,
+  from: Size,
+  to: Size,
+  revision: Revision,
+  text: Text,
+  was: Text? = none,  // The previous draft's wording, if a comparison found that it changed.
+} where from != to
 
 // The number beside the obligation's line.
 pub fn Obligation.label(self) -> Text { "{@number}" }
@@ -15,7 +21,16 @@ pub fn Obligation.has_parties_of(self, other: Obligation) -> Bool {
   @from == other.from and @to == other.to
 }
 
-pub data Deal { title: Text? = none, parties: List<Text> = [], obligations: List<Obligation> = [] }
+// What a comparison found, besides the obligations' revisions. `since` is the previous draft's
+// title.
+pub data Changes { since: Text?, parties_added: List<Size> = [], parties_removed: List<Size> = [] }
+
+pub data Deal {
+  title: Text? = none,
+  parties: List<Text> = [],
+  obligations: List<Obligation> = [],
+  changes: Changes? = none,
+}
 
 // Every word that the assistant wrote for the reader.
 pub fn Deal.wording(self) -> Text {
