@@ -34,8 +34,14 @@ pub data Deal {
 
 // Every word that the assistant wrote for the reader.
 pub fn Deal.wording(self) -> Text {
-  title = @title else ""
-  "{title} {@parties.join(" ")} {@obligations.map(obligation => obligation.text).join(" ")}"
+  var texts: List<Text> = [@title else ""] + @parties
+  if @changes is some(changes) and changes.since is some(title) { texts.push(title) }
+  for obligation in @obligations {
+    texts.push(obligation.text)
+    if obligation.was is some(text) { texts.push(text) }
+  }
+
+  texts.join(" ")
 }
 
 // The deal so far, and each party's position by its name, whatever its case.

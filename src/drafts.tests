@@ -1,10 +1,4 @@
-import ./samples { Debt, deal_of, english }
-
-fn history_of(texts: [Str]) -> History {
-  var history = History.new(deals.parse(texts[0]), english())
-  for text in texts[1..] { history = history.after(deals.parse(text)) }
-  history
-}
+import ./samples { Debt, deal_of, english, history_of }
 
 // A draft in which Ann owes Bob each of these.
 fn owing(texts: [Str]) -> Text {
@@ -62,4 +56,9 @@ test "a party that was just dropped is drawn, and one that was dropped earlier i
     obligations: [Obligation { number: 1, from: 1, to: 0, revision: :removed, text: "Pay." }],
     changes: Changes { since: "Second", parties_added: [2], parties_removed: [0] },
   }
+}
+
+test "the wording has what's shown of the previous draft, and nothing older" {
+  texts = ["title: A\n" + owing(["a"]), "title: B\n" + owing(["b c", "d"]), owing(["b e"])]
+  expect history_of(texts.map(text => text[..])).deal().wording() == " Ann Bob B b e b c d"
 }

@@ -1,6 +1,6 @@
 // The key that comes before the diagrams. Its own words use only a to z and 0 to 9, which every
 // table has.
-import ./deals { Deal, Revision }
+import ./deals { Changes, Deal, Revision }
 import ./keys { Key }
 import ./sheets { Sheet }
 import ./textures
@@ -62,6 +62,7 @@ pub fn entries(deal: Deal, party_keys: [Key], sheets: [Sheet]) -> List<Entry> {
 
   var found = List<Entry>()
   if deal.title is some(title) { found.push(:item(title, "")) }
+  if deal.changes is some(changes) { found.append(change_entries(changes, deal, party_keys)) }
   found.push(:heading("parties"))
   found.append(party_entries(deal, party_keys, sheets))
   if deal.obligations.is_empty() { return found }
@@ -73,6 +74,28 @@ pub fn entries(deal: Deal, party_keys: [Key], sheets: [Sheet]) -> List<Entry> {
 
   found.push(:heading("obligations"))
   found + obligation_entries(deal, party_keys, sheets)
+}
+
+fn change_entries(changes: Changes, deal: Deal, party_keys: [Key]) -> List<Entry> {
+  listed = listing("changed", numbers_of(deal, :changed))
+    + listing("added", numbers_of(deal, :added))
+    + listing("removed", numbers_of(deal, :removed))
+    + listing("parties added", changes.parties_added.map(party => party_keys[party].print))
+    + listing("parties removed", changes.parties_removed.map(party => party_keys[party].print))
+
+  var found: List<Entry> = [:heading("changes")]
+  if changes.since is some(title) { found.push(:item("since {title}", "")) }
+  if listed.is_empty() { found.push(:item("none", "")) }
+  found + listed
+}
+
+fn numbers_of(deal: Deal, revision: Revision) -> List<Text> {
+  deal.obligations.filter(owed => owed.revision == revision).map(owed => owed.label())
+}
+
+// Returns one entry, or none if there's nothing to list.
+fn listing(start: Str, items: [Text]) -> List<Entry> {
+  if items.is_empty() { [] } else { [:item("{start} {items.join(" ")}", "")] }
 }
 
 fn party_entries(deal: Deal, party_keys: [Key], sheets: [Sheet]) -> List<Entry> {
@@ -116,15 +139,21 @@ fn party_sheets(party_count: Size, sheets: [Sheet]) -> List<List<Int>> {
 }
 
 fn obligation_entries(deal: Deal, party_keys: [Key], sheets: [Sheet]) -> List<Entry> {
-  claim result.size == deal.obligations.size
-  claim every n, entry in result { tells_of_obligation(entry, n, deal, party_keys, sheets) }
+  claim every n in 0..deal.obligations.size {
+    any entry in result { tells_of_obligation(entry, n, deal, party_keys, sheets) }
+  }
 
   positions = line_sheets(sheets)
-  List.filled_by(deal.obligations.size, n => {
-    owed = deal.obligations[n]
+  var found = List<Entry>()
+  for n, owed in deal.obligations {
     ends = "{party_keys[owed.from].print} to {party_keys[owed.to].print}"
-    Entry.item("{owed.number} {ends} {owed.revision.name} sheet {positions[n] + 1}", owed.text)
-  })
+    found.push(
+      :item("{owed.number} {ends} {owed.revision.name} sheet {positions[n] + 1}", owed.text)
+    )
+    if owed.was is some(wording) { found.push(:item("{owed.number} was", wording)) }
+  }
+
+  found
 }
 
 // Returns the position of each obligation's sheet.

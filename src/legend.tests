@@ -27,3 +27,59 @@ test "the key names every party and obligation, and the textures in use" {
 test "a deal with no obligations only lists its parties" {
   expect printed(key_for("party: Ann", :a4)) == "parties\nan Ann\n  on sheet 1\n"
 }
+
+test "a comparison lists its changes first, and gives a changed obligation's old wording" {
+  before = """
+    title: Mill, draft 2
+    party: Buyer
+    party: Dana Reyes
+    party: Seller
+    owes: Buyer -> Seller: Pay $6.
+    owes: Dana Reyes -> Buyer: Not compete.
+    owes: Seller -> Buyer: Deliver it soon.
+    """
+  now = """
+    party: First Bank
+    party: Seller
+    party: Buyer
+    owes: First Bank -> Buyer: Lend.
+    owes: Seller -> Buyer: Deliver it now.
+    owes: Buyer -> Seller: Pay $5.
+    """
+  key = printed(key_for(now, :tabloid, after: [before]))
+  expect key.starts_with("""
+    changes
+    since Mill, draft 2
+    changed 1 3
+    added 4
+    removed 2
+    parties added fb
+    parties removed dr
+
+    parties
+
+    """)
+  expect key.ends_with("""
+    obligations
+    1 bu to se changed sheet 1
+      Pay $5.
+    1 was
+      Pay $6.
+    2 dr to bu removed sheet 1
+      Not compete.
+    3 se to bu changed sheet 1
+      Deliver it now.
+    3 was
+      Deliver it soon.
+    4 fb to bu added sheet 1
+      Lend.
+
+    """)
+}
+
+test "a comparison that finds nothing says so" {
+  parties = "\n\nparties\nan Ann\n  on sheet 1\n"
+  expect printed(key_for("party: Ann", :a4, after: ["party: ANN"])) == "changes\nnone{parties}"
+  expect printed(key_for("title: B\nparty: Ann", :a4, after: ["title: A\nparty: Ann"]))
+    == "B\n\nchanges\nsince A\nnone{parties}"
+}

@@ -3,8 +3,8 @@ import ./braille
 import ./courses { Course, Leg }
 import ./deals { Deal, Obligation, Revision }
 import ./diagrams
+import ./drafts { History }
 import ./geometry { Point }
-import ./keys
 import ./layout
 import ./legend { Entry }
 import ./pages { Paper }
@@ -72,10 +72,18 @@ pub const sale = """
   unchanged: Seller -> Buyer: Deliver.
   """
 
-pub fn key_for(text: Str, paper: Paper) -> List<Entry> {
-  deal = deals.parse(text)
+// The drafts are oldest first.
+pub fn history_of(texts: [Str]) -> History {
+  var history = History.new(deals.parse(texts[0]), english())
+  for text in texts[1..] { history = history.after(deals.parse(text)) }
+  history
+}
+
+pub fn key_for(text: Str, paper: Paper, after: [Str] = []) -> List<Entry> {
+  history = history_of(after + [text])
+  deal = history.deal()
   sheets = layout.lay_out(deal, paper, diagrams.label_widths(deal, english()))
-  legend.entries(deal, keys.invent(deal.parties, english()), sheets)
+  legend.entries(deal, history.party_keys(), sheets)
 }
 
 // So few words that obligations often share some, or all.
