@@ -2,6 +2,7 @@
 import ./braille
 import ./deals { Deal }
 import ./diagrams
+import ./drafts { History }
 import ./geometry { Point }
 import ./keys { Key }
 import ./layout
@@ -52,40 +53,47 @@ spec fn Booklet.has_every_page(self, deal: Deal, table: braille.Table) -> Bool {
   }
 }
 
-pub fn make(deal: Deal, table: braille.Table, paper: Paper) -> Booklet {
-  claim if succeeds {
-    result.party_keys.size == deal.parties.size and keys.are_distinct(result.party_keys)
-  }
-
-  claim if succeeds {
-    every key in result.party_keys {
-      table.spells(key.print, key.cells) and not keys.feels_like_a_word(key, table)
-    }
-  }
-
-  claim if succeeds {
-    every party in 0..deal.parties.size { layout.has_box(result.sheets, party) }
-  }
-
-  claim if succeeds {
-    every n in 0..deal.obligations.size { layout.times_drawn(result.sheets, n) == 1 }
-  }
-
-  claim if succeeds {
-    legend.tells_all(result.key, deal, result.party_keys, result.sheets)
-  }
-
-  claim if succeeds { result.has_every_page(deal, table) }
-  claim if succeeds {
-    every leaf in result.leaves { leaf.page.paper == paper }
-  }
-
+pub fn check_characters(deal: Deal, table: braille.Table) {
   missing = table.missing_from(deal.wording())
   if not missing.is_empty() {
     fail Mistake { message: "the braille table lacks {braille.describe(missing)}" }
   }
+}
 
-  party_keys = keys.invent(deal.parties, table)
+pub fn make(history: History, paper: Paper) -> Booklet {
+  claim if succeeds {
+    result.party_keys.size == history.deal().parties.size and keys.are_distinct(result.party_keys)
+  }
+
+  claim if succeeds {
+    every key in result.party_keys {
+      history.roster.table.spells(key.print, key.cells)
+        and not keys.feels_like_a_word(key, history.roster.table)
+    }
+  }
+
+  claim if succeeds {
+    every party in 0..history.deal().parties.size { layout.has_box(result.sheets, party) }
+  }
+
+  claim if succeeds {
+    every n in 0..history.deal().obligations.size { layout.times_drawn(result.sheets, n) == 1 }
+  }
+
+  claim if succeeds {
+    legend.tells_all(result.key, history.deal(), result.party_keys, result.sheets)
+  }
+
+  claim if succeeds { result.has_every_page(history.deal(), history.roster.table) }
+  claim if succeeds {
+    every leaf in result.leaves { leaf.page.paper == paper }
+  }
+
+  deal = history.deal()
+  table = history.roster.table
+  check_characters(deal, table)
+
+  party_keys = history.party_keys()
   sheets = layout.lay_out(deal, paper, diagrams.label_widths(deal, table))
   key = legend.entries(deal, party_keys, sheets)
 

@@ -1,7 +1,11 @@
 import ./samples { Debt, deal_of, english, english_text, everyone_owes_everyone }
 
+fn pages_for(deal: Deal, table: braille.Table, paper: Paper) -> Booklet {
+  make(History.new(deal, table), paper)
+}
+
 test "the key comes first, and the files sort in reading order" {
-  leaves = make(everyone_owes_everyone(11), english(), :a4).leaves
+  leaves = pages_for(everyone_owes_everyone(11), english(), :a4).leaves
   names = leaves.map(leaf => leaf.file_name)
   expect names.is_sorted() and Set.of(names).size == names.size
   expect names.all(name => is_page_name(name))
@@ -17,12 +21,12 @@ test "the key comes first, and the files sort in reading order" {
 }
 
 test "any deal makes pages that pass their check" (owed: List<Debt>, paper: Paper) {
-  expect make(deal_of(owed), english(), paper).leaves.size >= 2
+  expect pages_for(deal_of(owed), english(), paper).leaves.size >= 2
 }
 
 test "characters with no braille are all named, wherever they are" {
   deal = deals.parse("title: ½\nparty: Peña\nparty: b\nadded: Peña -> b: Pay ¥5")
-  expect make(deal, english(), :a4) fails Mistake {
+  expect pages_for(deal, english(), :a4) fails Mistake {
     message: "the braille table lacks ½ (U+00BD), ñ (U+00F1), ¥ (U+00A5)",
     ..,
   }
@@ -30,7 +34,7 @@ test "characters with no braille are all named, wherever they are" {
 
 test "a heading that's too wide is refused, and not shrunk" {
   table = braille.Table.parse(english_text.replace("number 3456", "number {"3456-".repeat(12)}1"))
-  expect make(deals.parse("party: Ann"), table, :a4) fails Mistake {
+  expect pages_for(deals.parse("party: Ann"), table, :a4) fails Mistake {
     message: "the heading \"key 1 of 1\" is too wide for the paper",
     ..,
   }
@@ -51,5 +55,5 @@ test "wide number signs and long amounts make pages too" (
   sign = List.filled(sign_cells, "3456").join("-")
   table = braille.Table.parse(english_text.replace("number 3456", "number {sign}"))
   deal = Deal { ..deal_of(owed.first_items(12)), title: "§ 2.1(b) $1{",000".repeat(groups)}a" }
-  expect make(deal, table, paper).leaves.size >= 2
+  expect pages_for(deal, table, paper).leaves.size >= 2
 }

@@ -45,20 +45,24 @@ pub fn Deal.wording(self) -> Text {
 }
 
 // The deal so far, and each party's position by its name, whatever its case.
-type Reader { deal: Deal = Deal {}, positions: Map<Text, Size> = Map() }
+type Reader { is_oldest: Bool, deal: Deal = Deal {}, positions: Map<Text, Size> = Map() }
 
-// Obligations are numbered from 1, in the order of their lines.
-pub fn parse(text: Str) -> Deal {
-  var reader = Reader {}
+// Obligations are numbered from 1, in the order of their lines. Only the oldest draft may have
+// revision marks.
+pub fn parse(text: Str, is_oldest: Bool = true) -> Deal {
+  var reader = Reader { is_oldest }
   for line in source.lines(text) { reader.add_line(line) }
   if reader.deal.parties.is_empty() { fail Mistake { message: "it lists no parties" } }
   reader.deal
 }
 
-const line_starts = "expected title:, party:, owes:, unchanged:, changed:, added: or removed:"
+table line_starts(is_oldest: Bool) -> Str {
+  true  => "expected title:, party:, owes:, unchanged:, changed:, added: or removed:"
+  false => "expected title:, party: or owes:"
+}
 
 fn Reader.add_line(edit self, line: source.Line) {
-  (start, some(rest)) = line.text.cut(':') else fail line.mistake(line_starts)
+  (start, some(rest)) = line.text.cut(':') else fail line.mistake(line_starts(@is_oldest))
   word = start.trim().lower_ascii()
   if word == "title" {
     @set_title(line, rest.trim())
@@ -69,9 +73,13 @@ fn Reader.add_line(edit self, line: source.Line) {
   }
 }
 
-fn revision_for(line: source.Line, word: Str) -> Revision {
+fn Reader.revision_for(self, line: source.Line, word: Str) -> Revision {
   if word == "owes" { return :unchanged }
-  Revision.from_name(word) else fail line.mistake(line_starts)
+  revision = Revision.from_name(word) else fail line.mistake(line_starts(@is_oldest))
+  if @is_oldest { return revision }
+  fail line.mistake(
+    "only the oldest draft may have revision marks, so use owes: in place of {word}:"
+  )
 }
 
 fn Reader.set_title(edit self, line: source.Line, title: Str) {
@@ -93,7 +101,7 @@ fn Reader.add_party(edit self, line: source.Line, name: Str) {
 }
 
 fn Reader.add_obligation(edit self, line: source.Line, word: Str, rest: Str) {
-  revision = revision_for(line, word)
+  revision = @revision_for(line, word)
   form = "expected {word}: PARTY -> PARTY: what is owed"
   (names, some(text)) = rest.cut(':') else fail line.mistake(form)
   (from_name, some(to_name)) = names.cut_text("->") else fail line.mistake(form)

@@ -1,5 +1,8 @@
-fn refusal(text: Str) -> Text {
-  _ = parse(text) catch mistake { return "{mistake.line_number else 0}: {mistake.message}" }
+fn refusal(text: Str, is_oldest: Bool = true) -> Text {
+  _ = parse(text, is_oldest) catch mistake {
+    return "{mistake.line_number else 0}: {mistake.message}"
+  }
+
   "accepted"
 }
 
@@ -39,9 +42,18 @@ test "owes means unchanged" {
   expect refusal("{parties}owes: a -> b") == "3: expected owes: PARTY -> PARTY: what is owed"
 }
 
+test "a later draft has no revision marks" {
+  parties = "party: a\nparty: b\n"
+  mark = each(Revision.all).name
+  expect refusal("{parties}owes: a -> b: pay", is_oldest: false) == "accepted"
+  expect refusal("{parties}{mark}: a -> b: pay", is_oldest: false)
+    == "3: only the oldest draft may have revision marks, so use owes: in place of {mark}:"
+  expect refusal("pays: a -> b: pay", is_oldest: false) == "1: expected title:, party: or owes:"
+}
+
 test "a bad title or party is refused" {
   expect refusal("") == "0: it lists no parties"
-  expect refusal(each("hello", "pays: a -> b: pay")) == "1: {line_starts}"
+  expect refusal(each("hello", "pays: a -> b: pay")) == "1: {line_starts(true)}"
   expect refusal("title:") == "1: the title is blank"
   expect refusal("title: a\ntitle: b") == "2: there's already a title"
   expect refusal("party: ") == "1: the party has no name"

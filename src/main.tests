@@ -178,3 +178,52 @@ test "a party whose key would feel like to or on takes its next choice" with sce
         + "  Ship the goods.\n{saved_two}"
   })
 }
+
+// Saves the drafts, oldest first, as draft1.txt and so on, and draws the last of them.
+fn run_drafts(texts: [Str]) -> CommandResult {
+  var earlier = ""
+  for at, text in texts {
+    write_file("draft{at + 1}.txt", text)
+    if at > 0 { earlier.add(" --after draft{at}.txt") }
+  }
+
+  run_command("draft{texts.size}.txt{earlier} --braille table --out pages --paper tabloid")
+}
+
+const two_parties = "party: Buyer\nparty: Seller\n"
+
+test "a mistake in any draft names that file and line, and nothing is saved" with scenarios {
+  good = "{two_parties}owes: Buyer -> Seller: Pay $100.\n"
+  bad = "{two_parties}owes: Buyer -> Bank: Pay $90.\n"
+  unlisted = "line 3: Bank isn't listed as a party above this line"
+  marked = "{two_parties}unchanged: Buyer -> Seller: Pay $90.\n"
+  use_owes = "line 3: only the oldest draft may have revision marks, so use owes: in place of"
+  with_tool(() => {
+    expect run_drafts([bad, good, good]) == refused(1, "draft1.txt, {unlisted}")
+    expect run_drafts([good, bad, good]) == refused(1, "draft2.txt, {unlisted}")
+    expect run_drafts([good, good, bad]) == refused(1, "draft3.txt, {unlisted}")
+    expect run_drafts([marked, marked]) == refused(1, "draft2.txt, {use_owes} unchanged:")
+    expect run_drafts([good, marked, good]) == refused(1, "draft2.txt, {use_owes} unchanged:")
+    expect run_drafts(["", good]) == refused(1, "draft1.txt: it lists no parties")
+    expect run_command("small --after x -b table -o pages")
+      == refused(2, "x: no such file or folder")
+    expect read_file("pages/key-1.svg") is none
+  })
+}
+
+test "the table needs just the characters that are shown, and their file is named" with scenarios {
+  plain = "{two_parties}owes: Buyer -> Seller: Pay $5.\n"
+  foreign = each(
+    "title: ¥\n{plain}",
+    "{plain}party: ¥",
+    "{plain}owes: Seller -> Buyer: ¥",
+    "{two_parties}owes: Buyer -> Seller: Pay ¥5.",
+  )
+  lacks = "the braille table lacks ¥ (U+00A5)"
+  with_tool(() => {
+    expect run_drafts([plain, plain, foreign]) == refused(1, "draft3.txt: {lacks}")
+    expect run_drafts([plain, foreign, foreign]) == refused(1, "draft3.txt: {lacks}")
+    expect run_drafts([plain, foreign, plain]) == refused(1, "draft2.txt: {lacks}")
+    expect run_drafts([foreign, plain, plain]).exit_code == 0
+  })
+}

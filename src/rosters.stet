@@ -33,8 +33,8 @@ pub fn Roster.after(self, names: [Text]) -> Roster {
     }
   }
 
-  party_keys = @party_keys + keys.invent(newcomers, @table, given: @party_keys)
-  Roster { table: @table, parties, party_keys, positions }
+  party_keys = copy @party_keys + keys.invent(newcomers, @table, given: @party_keys)
+  Roster { table: copy @table, parties, party_keys, positions }
 }
 
 // The party has to be on the roster, though its name may be in another case.
