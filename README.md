@@ -38,6 +38,61 @@ The title is optional. Each obligation starts with its revision, which sets the 
 starts with `owes` has no revision mark, and is drawn as unchanged. List a party before its
 obligations. The deal and the table are UTF-8, and skip blank lines and lines that start with `//`.
 
+## Comparing drafts
+
+Write each draft with `owes` lines, and give `--after` once for each earlier draft, oldest first.
+
+    tmp/main examples/mill-2.deal --after examples/mill-1.deal --braille examples/english.table --out pages
+
+[Draft 2](examples/mill-2.deal) lowers the price, drops Dana Reyes, and puts a bank and its loan at
+the top. Buyer keeps the key `bu`, and the obligations of [draft 1](examples/mill-1.deal) keep their
+numbers. The key has this before its parties:
+
+    changes
+    since Mill, draft 1
+    changed 2
+    added 4
+    removed 3
+    parties added ba
+    parties removed dr
+
+And it ends with:
+
+    obligations
+    1 se to bu unchanged sheet 1
+      Convey the mill.
+    2 bu to se changed sheet 1
+      Pay $3,600,000 at closing.
+    2 was
+      Pay $3,800,000 at closing.
+    3 dr to bu removed sheet 1
+      Not compete for 5 years.
+    4 ba to bu added sheet 1
+      Lend $3,000,000.
+
+Only the deal is drawn, with what it dropped from the draft just before. The table needs only the
+characters that are shown. If nothing changed, the list of changes says `none`.
+
+**Give every earlier draft each time, in the same order and with the same table.** Nothing is stored
+between runs, so keys and numbers only carry over through those files. Only the oldest may have
+revision marks. Its `removed` lines use up their numbers, but count as gone.
+
+Parties match by name, whatever its case. A newcomer gets a key that no party has had, and one that
+returns has its old key. Each draft's obligations are compared with those of the draft just before,
+and two can match only if the same party owes the same party.
+1. Those with the same wording, apart from spacing, are `unchanged`, wherever they stand.
+2. Of the rest, two are `changed` if they share at least half of the distinct words of whichever has
+   fewer. Pairs that share the most match first. Words are what stands between spaces, so `rent`,
+   `Rent` and `rent.` all differ.
+3. What's left is `added` or `removed`. An added one gets a number that has never been used, even if
+   it was in an older draft.
+
+Ties go to the lowest earlier number, and then to the first line in the later draft.
+
+**Step 2 is a guess.** It can take two unrelated obligations for one that changed, as with "Give
+notice." and "Give access.", or show a thorough rewrite as removed and added. Either way, the key has
+both wordings.
+
 ## The braille table
 
 Each line has a character and its dots, such as `b 12`, `$ 4-234` for two cells, or `b ⠃`. The table

@@ -32,6 +32,17 @@ expect_exit 0 draw --out again --paper a4
 expect_exit 0 draw --out again/
 diff -r pages again
 
+# README.md's comparison runs, and prints the two passages that are shown after it.
+readme=$examples/../README.md
+command=$(sed -n 's|^    tmp/main \(.* --after .*\)|\1|p' "$readme")
+ln -s "$examples" examples
+expect_exit 0 "$PROGRAM" $command
+for start in changes obligations; do
+  sed -n "/^    $start\$/,/^\$/s/^    //p" "$readme" > shown
+  test -s shown
+  sed -n "/^$start\$/,/^\$/p" out | grep . | diff shown -
+done
+
 # These folders have other things in them, even if one is named like a page.
 expect_exit 3 draw --out .
 expect_text err "isn't a page"
