@@ -231,26 +231,38 @@ def example():
     )
 
 
-def draw(deal, paper):
+def write(path, deal):
     title, names, owed = deal
-    Path("deal").write_text(
+    Path(path).write_text(
         f"title: {title}\n"
         + "".join(f"party: {name}\n" for name in names)
         + "".join(f"{revision}: {a} -> {b}: {text}\n" for a, b, revision, text in owed),
         "utf-8",
     )
+
+
+def draw(deal, paper, after=()):
+    write("deal", deal)
     command = [os.environ["PROGRAM"], "deal", "-b", TABLE, "-o", "pages", "--paper", paper]
+    for at, draft in enumerate(after):
+        write(f"draft-{at}", draft)
+        command += ["--after", f"draft-{at}"]
     subprocess.run(command, check=True, stdout=subprocess.DEVNULL)
 
 
 def check(deal, paper):
     title, names, owed = deal
     draw(deal, paper)
+    check_pages(title, names, dict(enumerate(owed, 1)))
+
+
+def check_pages(title, names, owed, changes=(), was=None):
+    """Returns each party's key. `owed` and `was` go by the obligations' numbers."""
     paths = sorted(Path("pages").iterdir())
     key_count = sum(path.name.startswith("key") for path in paths)
     entries, meanings = read_key(paths[:key_count])
 
-    keys = [entry.split()[0] for entry in entries[2:2 + len(names)]]
+    keys = [entry.split()[0] for entry in entries[2 + len(changes):][:len(names)]]
     assert len(set(keys)) == len(names)
     key_of = dict(zip(names, keys))
 
@@ -266,25 +278,66 @@ def check(deal, paper):
 
     found.sort()
     assert [line[:4] for line in found] == [
-        (n, key_of[a], key_of[b], revision) for n, (a, b, revision, _) in enumerate(owed, 1)
+        (n, key_of[a], key_of[b], revision) for n, (a, b, revision, _) in owed.items()
     ]
+    told = []
+    for n, a, b, revision, sheet in found:
+        told.append(f"{n} {a} to {b} {revision} sheet {sheet} {owed[n][3]}")
+        if was and n in was:
+            told.append(f"{n} was {was[n]}")
     assert entries == [
         title,
+        *changes,
         "parties",
         *(f"{key} {name} on sheet{'s' * (len(sheets_of[key]) > 1)} {' '.join(sheets_of[key])}"
           for name, key in key_of.items()),
         "lines",
         "an arrow points to the party that is owed",
         "obligations",
-        *(f"{n} {a} to {b} {revision} sheet {sheet} {owed[n - 1][3].translate(FEELS_LIKE)}"
-          for n, a, b, revision, sheet in found),
+        *(entry.translate(FEELS_LIKE) for entry in told),
     ]
+    return key_of
+
+
+def check_comparison(paper):
+    """Of 120 obligations, the second draft keeps the last 24, and the third revises half of those."""
+    names = ["Acme", "Acorn", "Blue Fund", "Zed"]
+    first = {n: ("Acme", "Acorn", "owes", "Pay.") for n in range(1, 97)}
+    kept = {n: (names[0], names[2 + n % 2], "owes", f"{n} {TERMS[n - 97]}") for n in range(97, 121)}
+    drafts = [
+        ("Draft 1", names, [*first.values(), *kept.values()]),
+        ("Draft 2", ["Zed", "Blue Fund", "Acme"], [*kept.values()][::-1]),
+    ]
+
+    lines, owed, was = [("Ace", "Zed", "owes", "Lend.")], {}, {}
+    for n, (a, b, _, text) in kept.items():
+        revision = "removed" if b == "Blue Fund" else "changed" if n % 4 == 1 else "unchanged"
+        if revision == "changed":
+            was[n], text = text, f"{text} now"
+        if revision != "removed":
+            lines.append((a, b, "owes", text))
+        owed[n] = (a, b, revision, text)
+    owed[121] = ("Ace", "Zed", "added", "Lend.")
+
+    draw(("Draft 3", ["Ace", "Zed", "Acme"], lines), paper, after=drafts)
+    changes = [
+        "changes",
+        "since Draft 2",
+        "changed 97 101 105 109 113 117",
+        "added 121",
+        "removed 98 100 102 104 106 108 110 112 114 116 118 120",
+        "parties added ae",
+        "parties removed bf",
+    ]
+    key_of = check_pages("Draft 3", ["Acme", "Blue Fund", "Zed", "Ace"], owed, changes, was)
+    assert key_of == {"Acme": "ac", "Blue Fund": "bf", "Zed": "ze", "Ace": "ae"}
 
 
 for paper in ["braille", "letter", "tabloid", "a4", "a3"]:
     check(example(), paper)
     check(made_up(2, 11), paper)
     check(made_up(9, len(TERMS)), paper)
+    check_comparison(paper)
 
 # This has keys of three letters, and many parties with no obligations.
 check(made_up(700, 120), "braille")
@@ -302,3 +355,14 @@ for lead in ["", "1", "12", "123"]:
 # Far beyond any real deal, the program still finishes, and draws an arrow for each obligation.
 draw(made_up(1000, 5000), "braille")
 assert sum(path.read_bytes().count(b"<polygon") for path in Path("pages").glob("sheet*")) == 5000
+
+
+# Nor is it stopped by thousands of obligations between two parties that could all match each other.
+def priced(word):
+    return "Big", ["Ann", "Bob"], [("Ann", "Bob", "owes", f"Pay the {word}{n}") for n in range(5000)]
+
+
+last = ("Big", ["Ann", "Bob"], [("Ann", "Bob", "owes", "Pay the b4999")])
+draw(last, "braille", after=[priced("a"), priced("b"), last])
+check_pages("Big", ["Ann", "Bob"], {5000: ("Ann", "Bob", "unchanged", "Pay the b4999")},
+            ["changes", "since Big", "none"])
