@@ -63,4 +63,5 @@ None.
 - No other table is refused for signs that feel alike. The English one has the same cells for `?` and
   `“`, for `'` and `’`, and for `–` and `—`.
 - A heading, a number or a character that's too wide for the paper is refused. So is a character that
-  doesn't fit on a line with the point that has to stay beside it.
+  doesn't fit on a line with the point that has to stay beside it. The message names the deal, even
+  if that character is shown from the draft before it.

@@ -113,8 +113,8 @@ A4, 24 dots and then `$3,600,000` are cut after `$3,`. The space avoids that.
 
 ## How sure it is
 
-**Proved,** for every run that makes pages. The proofs start from the deal and the table as they were
-read, and stop at each page's list of strokes, beads, arrowheads and braille cells.
+**Proved,** for every run that makes pages. The proofs start from the drafts and the table as they
+were read, and stop at each page's list of strokes, beads, arrowheads and braille cells.
 - On a sheet, separate things are at least 10 mm apart, so no two lines cross. On every page, braille
   has 3 mm of clear paper around it, and nothing enters the 12.5 mm margin.
 - A line goes straight out from the box of the party that owes, and points straight at the box of the
@@ -127,6 +127,12 @@ read, and stop at each page's list of strokes, beads, arrowheads and braille cel
   key has the same cells as another party's, or as the word `to` or `on`.
 - The key has the title. It has each party's key and name, and just the sheets that have its box. It
   has each obligation's number, parties, revision and text, and the number in its sheet's heading.
+- From one draft to the next, every party keeps its key, and no newcomer gets a key that any party
+  has had. An obligation that isn't marked added has the number and the parties of one in the draft
+  before, and an added one has a number above all that were used. No two have the same number.
+- Every obligation of the previous draft is there under its number: word for word, or marked changed
+  or removed with its old wording in the key. Those that aren't marked removed are just the deal's.
+  Which obligations are taken for the same one is only tested.
 - The key's pages come first, and have all of those characters other than spaces, once each and in
   order. Wrapping also keeps a text's words whole and apart, if each of them fits on a line. That an
   amount inside a longer word stays whole is only tested.
@@ -142,7 +148,10 @@ read, and stop at each page's list of strokes, beads, arrowheads and braille cel
   paper, with every width of number up to 12 cells.
 - That the measuring is right, and that the limits are the 10, 3 and 12.5 mm given above. The code
   and the proofs share both.
-- Reading the two files, and translating print to cells. The proofs only say that a page has the
+- That obligations match by the three steps above, that a key is its party's first free choice, and
+  that a party that was dropped earlier is gone. Generated runs of drafts are compared with a slow
+  model. The key's list of changes, and taking the drafts in the order given, are tested by examples.
+- Reading the files, and translating print to cells. The proofs only say that a page has the
   cells that the translator gives. So it's only tested that a key feels the same in a line of the key
   as in its box.
 - That a decimal point and a full stop don't pass for each other, wherever a line is cut.
@@ -155,6 +164,6 @@ read, and stop at each page's list of strokes, beads, arrowheads and braille cel
   new ones, and never a mixture. A folder with other files in it is left alone.
 - test/read_back.py measures and decodes the saved SVG from its shapes, and compares it with the deal.
   That covers every character of the English table, and terms such as `$3,600,000`, `$.01`, `6.5%`
-  and `§ 2.1(b)`.
+  and `§ 2.1(b)`. It reads a comparison of three drafts too.
 
 No page has been tried on an embosser or by a braille reader yet.

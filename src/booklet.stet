@@ -61,6 +61,7 @@ pub fn check_characters(deal: Deal, table: braille.Table) {
 }
 
 pub fn make(history: History, paper: Paper) -> Booklet {
+  claim if succeeds { result.party_keys == history.party_keys() }
   claim if succeeds {
     result.party_keys.size == history.deal().parties.size and keys.are_distinct(result.party_keys)
   }

@@ -44,12 +44,19 @@ pub fn Deal.wording(self) -> Text {
   texts.join(" ")
 }
 
+pub spec fn Deal.is_numbered_in_order(self) -> Bool {
+  every at, obligation in @obligations { obligation.number == at + 1 }
+}
+
 // The deal so far, and each party's position by its name, whatever its case.
 type Reader { is_oldest: Bool, deal: Deal = Deal {}, positions: Map<Text, Size> = Map() }
+  claim @deal.is_numbered_in_order()
 
 // Obligations are numbered from 1, in the order of their lines. Only the oldest draft may have
 // revision marks.
 pub fn parse(text: Str, is_oldest: Bool = true) -> Deal {
+  claim if succeeds { result.is_numbered_in_order() }
+
   var reader = Reader { is_oldest }
   for line in source.lines(text) { reader.add_line(line) }
   if reader.deal.parties.is_empty() { fail Mistake { message: "it lists no parties" } }

@@ -14,9 +14,51 @@ pub type History {
   has_previous: Bool = false,
   previous_title: Text? = none,
 }
+  claim are_numbered(@obligations, @numbers_used)
+
+// The numbers rise, so no two are the same.
+spec fn are_numbered(obligations: [Obligation], highest: Int) -> Bool {
+  every i in 0..obligations.size {
+    obligations[i].number <= highest
+      and every j in 0..i { obligations[j].number < obligations[i].number }
+  }
+}
+
+// It has the earlier obligation's number and parties, and is either the same word for word, or
+// marked with the old wording.
+spec fn accounts_for(now: Obligation, earlier: Obligation) -> Bool {
+  now.number == earlier.number
+    and now.from == earlier.from
+    and now.to == earlier.to
+    and match now.revision {
+      :unchanged | :removed => now.text == earlier.text and now.was is none
+      :changed => now.was == earlier.text and now.text != earlier.text
+      :added => false
+    }
+}
+
+// How many of the obligations say this, other than those that were removed.
+spec fn times_owed(obligations: [Obligation], from: Size, to: Size, text: Text) -> Int {
+  obligations.count(owed => owed.revision != :removed and says(owed, from, to, text))
+}
+
+spec fn times_written(lines: [Obligation], from: Size, to: Size, text: Text) -> Int {
+  lines.count(owed => says(owed, from, to, text))
+}
+
+spec fn says(owed: Obligation, from: Size, to: Size, text: Text) -> Bool {
+  owed.from == from and owed.to == to and owed.text == text
+}
 
 // The oldest draft keeps its own numbers and revision marks.
 pub fn History.new(oldest: Deal, table: braille.Table) -> History {
+  proved require oldest.is_numbered_in_order()
+  claim if succeeds {
+    result.title == oldest.title and rosters.are_listed(oldest.parties, result.roster.parties)
+  }
+
+  claim if succeeds { result.obligations == on_roster(oldest, result.roster) }
+
   roster = Roster.new(table).after(oldest.parties)
   obligations = on_roster(oldest, roster)
   History { roster, obligations, numbers_used: obligations.size, title: oldest.title }
@@ -24,6 +66,40 @@ pub fn History.new(oldest: Deal, table: braille.Table) -> History {
 
 // Returns the history after one more draft, whose own numbers and revisions are ignored.
 pub fn History.after(self, draft: Deal) -> History {
+  claim if succeeds {
+    result.roster.follows(@roster) and result.numbers_used >= @numbers_used
+  }
+
+  claim if succeeds {
+    result.title == draft.title and rosters.are_listed(draft.parties, result.roster.parties)
+  }
+
+  // No difference goes untold.
+  claim if succeeds {
+    every earlier in @obligations {
+      earlier.revision == :removed or any now in result.obligations { accounts_for(now, earlier) }
+    }
+  }
+
+  // No number passes to another obligation.
+  claim if succeeds {
+    every now in result.obligations {
+      if now.revision == :added {
+        now.number > @numbers_used
+      } else {
+        any earlier in @obligations { earlier.revision != :removed and accounts_for(now, earlier) }
+      }
+    }
+  }
+
+  // What isn't marked removed is just what the draft says, as many times as it says it.
+  claim if succeeds {
+    every from: Size, to: Size, text: Text {
+      times_owed(result.obligations, from, to, text)
+        == times_written(on_roster(draft, result.roster), from, to, text)
+    }
+  }
+
   roster = @roster.after(draft.parties)
   earlier = @obligations.filter(owed => owed.revision != :removed)
   var numbers_used = @numbers_used
@@ -38,11 +114,27 @@ pub fn History.after(self, draft: Deal) -> History {
   }
 }
 
+// They only differ in how they name their parties.
+spec fn is_moved(a: Obligation, b: Obligation) -> Bool {
+  a.number == b.number and a.revision == b.revision and a.text == b.text and a.was == b.was
+}
+
 fn on_roster(draft: Deal, roster: Roster) -> List<Obligation> {
+  claim result.size == draft.obligations.size
+  claim every n, owed in draft.obligations {
+    is_moved(result[n], owed)
+      and roster.is_named(result[n].from, draft.parties[owed.from])
+      and roster.is_named(result[n].to, draft.parties[owed.to])
+  }
+
   positions = draft.parties.map(name => roster.position_of(name))
   draft.obligations.map(owed => {
     Obligation { ..owed, from: positions[owed.from], to: positions[owed.to] }
   })
+}
+
+spec fn times_left(lines: [Obligation?], from: Size, to: Size, text: Text) -> Int {
+  lines.count(left => left is some(owed) and says(owed, from, to, text))
 }
 
 // Returns what became of each earlier obligation, and then the later ones that are new.
@@ -51,14 +143,50 @@ fn compare(
   later: [Obligation],
   edit numbers_used: Size,
 ) -> List<Obligation> {
+  proved require are_numbered(earlier, numbers_used)
+  claim numbers_used >= old numbers_used and are_numbered(result, numbers_used)
+  claim result.size >= earlier.size and every at, now in result {
+    if at < earlier.size {
+      accounts_for(now, earlier[at])
+    } else {
+      now.revision == :added and now.number > old numbers_used
+    }
+  }
+
+  claim every from: Size, to: Size, text: Text {
+    times_owed(result, from, to, text) == times_written(later, from, to, text)
+  }
+
   matches = matching.pair_up(earlier, later)
   var found = List<Obligation>(), unmatched: List<Obligation?> = later.map(owed => some(owed))
   for at, owed in earlier {
+    invariant found.size == at and every n, now in found { accounts_for(now, earlier[n]) }
+    invariant unmatched.size == later.size
+      and every line, left in unmatched { left is none or left == later[line] }
+    invariant every from: Size, to: Size, text: Text {
+      times_owed(found, from, to, text) + times_left(unmatched, from, to, text)
+        == times_written(later, from, to, text)
+    }
+
     successor = if matches[at] is some(line) { unmatched[line].take() } else { none }
     found.push(revised(owed, successor))
   }
 
-  for left in unmatched {
+  for line, left in unmatched {
+    invariant numbers_used >= old numbers_used and are_numbered(found, numbers_used)
+    invariant found.size >= earlier.size and every at, now in found {
+      if at < earlier.size {
+        accounts_for(now, earlier[at])
+      } else {
+        now.revision == :added and now.number > old numbers_used
+      }
+    }
+
+    invariant every from: Size, to: Size, text: Text {
+      times_owed(found, from, to, text) + times_left(unmatched[line..], from, to, text)
+        == times_written(later, from, to, text)
+    }
+
     owed = left else continue
     numbers_used += 1
     found.push(Obligation { ..owed, number: numbers_used, revision: :added, was: none })
@@ -79,6 +207,14 @@ fn revised(owed: Obligation, successor: Obligation?) -> Obligation {
 
 // Returns the positions in the roster of the parties that are drawn.
 fn History.shown(self) -> List<Size> {
+  claim every i in 0..result.size {
+    result[i] < @roster.parties.size and every j in 0..i { result[j] < result[i] }
+  }
+
+  claim every at, party in @roster.parties {
+    result.has(at) == (party.is_in_newest or party.is_in_previous)
+  }
+
   var found = List<Size>()
   for at, party in @roster.parties {
     if party.is_in_newest or party.is_in_previous { found.push(at) }
@@ -89,9 +225,21 @@ fn History.shown(self) -> List<Size> {
 
 // What's drawn: the newest draft, and whatever it dropped from the one just before.
 pub fn History.deal(self) -> Deal {
+  claim result.title == @title
+  claim result.parties == @shown().map(at => @roster.parties[at].name)
+  claim result.obligations.size == @obligations.size and every n, owed in result.obligations {
+    is_moved(owed, @obligations[n])
+      and @shown().get(owed.from) == @obligations[n].from
+      and @shown().get(owed.to) == @obligations[n].to
+  }
+
   shown = @shown()
   var places = Map<Size, Size>()
-  for place, at in shown { places[at] = place }
+  for place, at in shown {
+    invariant every position, found in places { shown.get(found) == position }
+
+    places[at] = place
+  }
 
   parties = shown.map(at => @roster.parties[at])
   Deal {
@@ -115,4 +263,9 @@ fn changes_among(parties: [rosters.Party], since: Text?) -> Changes {
 }
 
 // The key of each party in `deal()`.
-pub fn History.party_keys(self) -> List<Key> { @shown().map(at => @roster.party_keys[at]) }
+pub fn History.party_keys(self) -> List<Key> {
+  claim result.size == @shown().size and keys.are_distinct(result)
+  claim every place, at in @shown() { result[place] == @roster.party_keys[at] }
+
+  @shown().map(at => @roster.party_keys[at])
+}

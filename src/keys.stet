@@ -34,13 +34,29 @@ pub fn invent(names: [Text], table: braille.Table, given: [Key] = []) -> List<Ke
     every key in result { not feels_like_a_word(key, table) }
   }
 
+  claim if succeeds {
+    every key in result {
+      every other in given { key.cells != other.cells }
+    }
+  }
+
   reserved = [table.translate("to"), table.translate("on")]
   var keys = List<Key>(), taken = Set.of(reserved), spares_used = 0
-  for key in given { _ = taken.add(key.cells) }
+  for at, key in given {
+    invariant every word in reserved { taken.has(word) }
+    invariant every other in given[..at] { taken.has(other.cells) }
+
+    _ = taken.add(key.cells)
+  }
+
   for name in names {
     invariant every key in keys { taken.has(key.cells) }
     invariant every word in reserved { taken.has(word) }
     invariant every key in keys { not reserved.has(key.cells) }
+    invariant every other in given { taken.has(other.cells) }
+    invariant every key in keys {
+      every other in given { key.cells != other.cells }
+    }
 
     var ideas = ideas_for(name, table).reversed()
     loop {

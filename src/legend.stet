@@ -1,6 +1,6 @@
 // The key that comes before the diagrams. Its own words use only a to z and 0 to 9, which every
 // table has.
-import ./deals { Changes, Deal, Revision }
+import ./deals { Changes, Deal, Obligation, Revision }
 import ./keys { Key }
 import ./sheets { Sheet }
 import ./textures
@@ -47,14 +47,22 @@ spec fn tells_of_obligation(
   }
 }
 
+spec fn tells_old_wording(key: [Entry], owed: Obligation) -> Bool {
+  wording = owed.was else return true
+  any entry in key {
+    entry is :item(head, detail) and head == "{owed.number} was" and detail == wording
+  }
+}
+
 pub spec fn tells_all(key: [Entry], deal: Deal, party_keys: [Key], sheets: [Sheet]) -> Bool {
   (if deal.title is some(title) { key.first() == :item(title, "") } else { true })
     and (every party in 0..deal.parties.size {
       any entry in key { tells_of_party(entry, party, deal, party_keys, sheets) }
     })
-    and every n in 0..deal.obligations.size {
+    and (every n in 0..deal.obligations.size {
       any entry in key { tells_of_obligation(entry, n, deal, party_keys, sheets) }
-    }
+    })
+    and every owed in deal.obligations { tells_old_wording(key, owed) }
 }
 
 pub fn entries(deal: Deal, party_keys: [Key], sheets: [Sheet]) -> List<Entry> {
@@ -143,9 +151,17 @@ fn obligation_entries(deal: Deal, party_keys: [Key], sheets: [Sheet]) -> List<En
     any entry in result { tells_of_obligation(entry, n, deal, party_keys, sheets) }
   }
 
+  claim every owed in deal.obligations { tells_old_wording(result, owed) }
+
   positions = line_sheets(sheets)
   var found = List<Entry>()
   for n, owed in deal.obligations {
+    invariant every done in 0..n {
+      any entry in found { tells_of_obligation(entry, done, deal, party_keys, sheets) }
+    }
+
+    invariant every done in 0..n { tells_old_wording(found, deal.obligations[done]) }
+
     ends = "{party_keys[owed.from].print} to {party_keys[owed.to].print}"
     found.push(
       :item("{owed.number} {ends} {owed.revision.name} sheet {positions[n] + 1}", owed.text)

@@ -1,24 +1,53 @@
 // Works out which of an earlier draft's obligations became which of a later one's.
 import ./deals { Obligation }
 
+// An obligation only matches one of the same party to the same party.
+pub spec fn keep_parties(matches: [Size?], earlier: [Obligation], later: [Obligation]) -> Bool {
+  matches.size <= earlier.size and every at, found in matches {
+    if found is some(line) {
+      line < later.size and later[line].has_parties_of(earlier[at])
+    } else {
+      true
+    }
+  }
+}
+
 // Returns the position in `later` of each earlier obligation's match. Both lists have to name
 // parties by the same positions. Ties go to whichever comes first in `earlier`, and then in
 // `later`.
 pub fn pair_up(earlier: [Obligation], later: [Obligation]) -> List<Size?> {
+  claim result.size == earlier.size and keep_parties(result, earlier, later)
+
   var matches = match_same_wording(earlier, later)
   match_shared_words(edit matches, earlier, later)
   matches
 }
 
+spec fn are_filed(copies: Map<(Size, Size, Text), List<Size>>, later: [Obligation]) -> Bool {
+  every key, lines in copies {
+    every line in lines {
+      line < later.size and later[line].from == key.0 and later[line].to == key.1
+    }
+  }
+}
+
 fn match_same_wording(earlier: [Obligation], later: [Obligation]) -> List<Size?> {
+  claim result.size == earlier.size and keep_parties(result, earlier, later)
+
   // Each list is backward, so that the first of several copies is popped first.
   var copies = Map<(Size, Size, Text), List<Size>>()
   for line, owed in reverse later {
+    invariant are_filed(copies, later)
+
     copies.get_or_insert((owed.from, owed.to, owed.text), []).push(line)
   }
 
   var matches = List<Size?>()
-  for owed in earlier {
+  for at, owed in earlier {
+    invariant are_filed(copies, later)
+      and matches.size == at
+      and keep_parties(matches, earlier, later)
+
     matches.push(copies.get_or_insert((owed.from, owed.to, owed.text), []).pop())
   }
 
@@ -33,6 +62,9 @@ fn goes_first(a: Bid, b: Bid) -> Bool { (-a.shared, a.at) < (-b.shared, b.at) }
 // Listing every pair would take gigabytes for thousands of obligations between two parties. So each
 // earlier one has a single bid, which is lowered whenever it comes first and proves too high.
 fn match_shared_words(edit matches: List<Size?>, earlier: [Obligation], later: [Obligation]) {
+  proved require keep_parties(matches, earlier, later)
+  claim matches.size == (old matches).size and keep_parties(matches, earlier, later)
+
   var free = FreeLines.new(later, taken: Set.of(matches.filter_map(line => line)))
   var bids = Heap<Bid>()
   for at, owed in earlier {
@@ -74,6 +106,8 @@ fn FreeLines.new(later: [Obligation], taken: Set<Size>) -> FreeLines {
 // Of those that could be a change to `owed`, returns the first that shares the most words with it,
 // and how many that is.
 fn FreeLines.closest_to(self, owed: Obligation, later: [Obligation]) -> (Size, Int)? {
+  claim if result is some((line, _)) { line < later.size and later[line].has_parties_of(owed) }
+
   words = distinct_words(owed)
   var shared = List.filled(later.size, 0)
   for word in words {
