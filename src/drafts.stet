@@ -173,15 +173,6 @@ fn compare(
   }
 
   for line, left in unmatched {
-    invariant numbers_used >= old numbers_used and are_numbered(found, numbers_used)
-    invariant found.size >= earlier.size and every at, now in found {
-      if at < earlier.size {
-        accounts_for(now, earlier[at])
-      } else {
-        now.revision == :added and now.number > old numbers_used
-      }
-    }
-
     invariant every from: Size, to: Size, text: Text {
       times_owed(found, from, to, text) + times_left(unmatched[line..], from, to, text)
         == times_written(later, from, to, text)

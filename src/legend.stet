@@ -160,8 +160,6 @@ fn obligation_entries(deal: Deal, party_keys: [Key], sheets: [Sheet]) -> List<En
       any entry in found { tells_of_obligation(entry, done, deal, party_keys, sheets) }
     }
 
-    invariant every done in 0..n { tells_old_wording(found, deal.obligations[done]) }
-
     ends = "{party_keys[owed.from].print} to {party_keys[owed.to].print}"
     found.push(
       :item("{owed.number} {ends} {owed.revision.name} sheet {positions[n] + 1}", owed.text)

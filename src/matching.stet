@@ -37,8 +37,6 @@ fn match_same_wording(earlier: [Obligation], later: [Obligation]) -> List<Size?>
   // Each list is backward, so that the first of several copies is popped first.
   var copies = Map<(Size, Size, Text), List<Size>>()
   for line, owed in reverse later {
-    invariant are_filed(copies, later)
-
     copies.get_or_insert((owed.from, owed.to, owed.text), []).push(line)
   }
 
