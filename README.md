@@ -123,8 +123,8 @@ were read, and stop at each page's list of strokes, beads, arrowheads and braill
 - Every obligation is on exactly one sheet's page, with its own number, an arrowhead and its
   revision's thickness of stroke or bead. It's only tested that the number is beside its line, and
   that the line is an unbroken run of solid ink, dashes, zigzags or dots.
-- Every party has a box on some sheet. Each of its boxes has the same key of two or three cells. No
-  key has the same cells as another party's, or as the word `to` or `on`.
+- Every party of the deal has a box on some sheet. Each of a party's boxes has the same key of two or
+  three cells. No key has the same cells as another party's, or as the word `to` or `on`.
 - The key has the title. It has each party's key and name, and just the sheets that have its box. It
   has each obligation's number, parties, revision and text, and the number in its sheet's heading.
 - From one draft to the next, every party keeps its key, and no newcomer gets a key that any party
@@ -149,8 +149,8 @@ were read, and stop at each page's list of strokes, beads, arrowheads and braill
 - That the measuring is right, and that the limits are the 10, 3 and 12.5 mm given above. The code
   and the proofs share both.
 - That obligations match by the three steps above, that a key is its party's first free choice, and
-  that a party that was dropped earlier is gone. Generated runs of drafts are compared with a slow
-  model. The key's list of changes, and taking the drafts in the order given, are tested by examples.
+  which dropped parties are still drawn. Generated runs of drafts are compared with a slow model.
+  The key's list of changes, and taking the drafts in the order given, are tested by examples.
 - Reading the files, and translating print to cells. The proofs only say that a page has the
   cells that the translator gives. So it's only tested that a key feels the same in a line of the key
   as in its box.

@@ -15,7 +15,11 @@ pub data Obligation {
 } where from != to
 
 // The number beside the obligation's line.
-pub fn Obligation.label(self) -> Text { "{@number}" }
+pub fn Obligation.label(self) -> Text {
+  claim result.bytes == signed_decimal(@number)
+
+  "{@number}"
+}
 
 pub fn Obligation.has_parties_of(self, other: Obligation) -> Bool {
   @from == other.from and @to == other.to

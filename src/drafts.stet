@@ -57,6 +57,7 @@ pub fn History.new(oldest: Deal, table: braille.Table) -> History {
     result.title == oldest.title and rosters.are_listed(oldest.parties, result.roster.parties)
   }
 
+  claim if succeeds { identical(result.roster.table, table) }
   claim if succeeds { result.obligations == on_roster(oldest, result.roster) }
 
   roster = Roster.new(table).after(oldest.parties)

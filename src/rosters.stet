@@ -46,9 +46,9 @@ spec fn is_listed(name: Str, names: [Text], parties: [Party]) -> Bool {
   }
 }
 
-// Every earlier party is still in its position, with the same key.
+// Every earlier party is still in its position, with the same key in the same braille.
 pub spec fn Roster.follows(self, earlier: Roster) -> Bool {
-  every at, party in earlier.parties {
+  identical(@table, earlier.table) and every at, party in earlier.parties {
     @is_named(at, party.name) and @party_keys[at] == earlier.party_keys[at]
   }
 }
