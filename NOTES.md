@@ -1,7 +1,9 @@
 # Notes
 
 ## Open questions about the spec
-None.
+- Should a draft be refused if `renamed` takes the name of another party of the draft just before, or
+  if it still lists the old name with `party:`? Either may be a slip, but the ticket doesn't call it a
+  mistake. So both are drawn as two parties with two keys, and "changes" tells of both. See below.
 
 ## Rules that must always hold
 1. The braille is always full size, and has clear paper around it.
@@ -18,6 +20,10 @@ None.
    the key, and neither ever passes to another.
 9. No difference goes untold. Every obligation of the previous draft is either there word for word, or
    marked changed or removed with its old wording in the key.
+10. With `renamed`, a change of name alone never shows an obligation as changed, added or removed.
+11. When the newest draft renames a party, the key has both its names.
+12. The key lists each obligation once, in order. Nothing else is among them but each `was` entry,
+    directly after its obligation.
 
 ## Other rules
 - Braille has dots of 1.5 mm, 2.5 mm apart, in cells 6 mm apart and lines 10 mm apart.
@@ -27,8 +33,16 @@ None.
   renumbers those after it.
 - Wording is the same apart from spacing if it has the same words in the same order. So `$1 000` for
   `$1000` is a change, and so is `’` for `'`, even if the table gives both the same cells.
-- A new title, or a name in another case, isn't listed under "changes". A party that's renamed is
-  removed and added, and so are its obligations.
+- A new title, or a name in another case, isn't listed under "changes". A party whose name changes
+  without a `renamed` line is removed and added, and so are its obligations.
+- A draft's renamings all happen at once, so two parties can swap names. Except in the oldest draft,
+  two `renamed` lines with the same old name are refused, since both parties would have one key.
+- A renamed party gives up its old name. `party:` with that name, in the same draft or a later one, is
+  another party. Going back to the old name takes another `renamed` line.
+- Renaming never merges two parties. If the draft just before had another party with the new name, and
+  that one isn't renamed too, it's removed. The key then has the name twice, under two keys.
+- If several parties were last known by one name, `party:` means the one that was listed most recently,
+  leaving out any that this draft renames.
 - A character that the table lacks is reported with its file but no line, since it's the table that
   needs mending. The deal's are reported first, and then those shown from the draft before it.
 - A key is two letters from the party's name where possible, and three once the pairs run out. It
