@@ -29,9 +29,13 @@ pub fn Obligation.has_parties_of(self, other: Obligation) -> Bool {
 // title.
 pub data Changes { since: Text?, parties_added: List<Size> = [], parties_removed: List<Size> = [] }
 
+// A draft's line that says that its party `new_name` is the previous draft's `old_name`.
+pub data Renaming { line_number: Int, old_name: Text, new_name: Text }
+
 pub data Deal {
   title: Text? = none,
   parties: List<Text> = [],
+  renamings: List<Renaming> = [],
   obligations: List<Obligation> = [],
   changes: Changes? = none,
 }
@@ -68,8 +72,8 @@ pub fn parse(text: Str, is_oldest: Bool = true) -> Deal {
 }
 
 table line_starts(is_oldest: Bool) -> Str {
-  true  => "expected title:, party:, owes:, unchanged:, changed:, added: or removed:"
-  false => "expected title:, party: or owes:"
+  true  => "expected title:, party:, renamed:, owes:, unchanged:, changed:, added: or removed:"
+  false => "expected title:, party:, renamed: or owes:"
 }
 
 fn Reader.add_line(edit self, line: source.Line) {
@@ -79,6 +83,8 @@ fn Reader.add_line(edit self, line: source.Line) {
     @set_title(line, rest.trim())
   } else if word == "party" {
     @add_party(line, rest.trim())
+  } else if word == "renamed" {
+    @add_renamed_party(line, rest)
   } else {
     @add_obligation(line, word, rest)
   }
@@ -99,16 +105,28 @@ fn Reader.set_title(edit self, line: source.Line, title: Str) {
   @deal.title = title
 }
 
-fn Reader.add_party(edit self, line: source.Line, name: Str) {
+fn check_name(line: source.Line, name: Str) {
   if name.is_empty() { fail line.mistake("the party has no name") }
   if name.has(':') or name.contains("->") {
     fail line.mistake("a party's name can't have : or -> in it")
   }
+}
 
+fn Reader.add_party(edit self, line: source.Line, name: Str) {
+  check_name(line, name)
   key = unicode.name_key(name)
   if @positions.has(key) { fail line.mistake("{name} is listed twice") }
   @positions[key] = @deal.parties.size
   @deal.parties.push(name)
+}
+
+fn Reader.add_renamed_party(edit self, line: source.Line, rest: Str) {
+  (before, some(after)) =
+    rest.cut_text("->") else fail line.mistake("expected renamed: OLD NAME -> NEW NAME")
+  (old_name, new_name) = (before.trim(), after.trim())
+  check_name(line, old_name)
+  @add_party(line, new_name)
+  @deal.renamings.push(Renaming { line_number: line.number, old_name, new_name })
 }
 
 fn Reader.add_obligation(edit self, line: source.Line, word: Str, rest: Str) {

@@ -48,7 +48,8 @@ test "a later draft has no revision marks" {
   expect refusal("{parties}owes: a -> b: pay", is_oldest: false) == "accepted"
   expect refusal("{parties}{mark}: a -> b: pay", is_oldest: false)
     == "3: only the oldest draft may have revision marks, so use owes: in place of {mark}:"
-  expect refusal("pays: a -> b: pay", is_oldest: false) == "1: expected title:, party: or owes:"
+  expect refusal("pays: a -> b: pay", is_oldest: false)
+    == "1: expected title:, party:, renamed: or owes:"
 }
 
 test "a bad title or party is refused" {
@@ -73,4 +74,31 @@ test "a comment doesn't swallow the obligation on the line after it" {
   deal = parse("party: a\nparty: b\n// New in draft 2.\u{2028}added: a -> b: pay\n")
   expect deal.obligations
     == [Obligation { number: 1, from: 0, to: 1, revision: :added, text: "pay" }]
+}
+
+test "a renamed party is listed by its new name" {
+  deal =
+    parse("party: a\n\nRenamed : ¥  Co->Big  Buyer\nowes: a -> BIG BUYER: pay", each(true, false))
+  expect deal == Deal {
+    ..parse("party: a\nparty: Big Buyer\nowes: a -> Big Buyer: pay"),
+    renamings: [Renaming { line_number: 3, old_name: "¥ Co", new_name: "Big Buyer" }],
+  }
+
+  expect deal.wording() == " a Big Buyer pay"
+}
+
+test "both names of a renamed party follow the rules for names" {
+  is_oldest = each(true, false)
+  expect refusal(each("renamed:", "renamed: a"), is_oldest)
+    == "1: expected renamed: OLD NAME -> NEW NAME"
+  expect refusal(each("renamed: -> b", "renamed: a ->"), is_oldest) == "1: the party has no name"
+  expect refusal("renamed: {each("a:x -> b", "a -> b: x", "a -> b -> c")}", is_oldest)
+    == "1: a party's name can't have : or -> in it"
+}
+
+test "a new name is listed once, and obligations can't use the old one" {
+  expect refusal("{each("party: b", "renamed: a -> b")}\n{each("party: B", "renamed: c -> B")}")
+    == "2: B is listed twice"
+  expect refusal("renamed: a -> b\nparty: c\nowes: a -> c: pay")
+    == "3: a isn't listed as a party above this line"
 }
