@@ -50,7 +50,7 @@ spec fn says(owed: Obligation, from: Size, to: Size, text: Text) -> Bool {
   owed.from == from and owed.to == to and owed.text == text
 }
 
-// The oldest draft keeps its own numbers and revision marks.
+// The oldest draft keeps its own numbers and revision marks, and has no one to rename.
 pub fn History.new(oldest: Deal, table: braille.Table) -> History {
   proved require oldest.is_numbered_in_order()
   claim if succeeds {
@@ -68,7 +68,7 @@ pub fn History.new(oldest: Deal, table: braille.Table) -> History {
 // Returns the history after one more draft, whose own numbers and revisions are ignored.
 pub fn History.after(self, draft: Deal) -> History {
   claim if succeeds {
-    result.roster.follows(@roster) and result.numbers_used >= @numbers_used
+    result.roster.follows(@roster, draft.renamings) and result.numbers_used >= @numbers_used
   }
 
   claim if succeeds {
@@ -101,7 +101,7 @@ pub fn History.after(self, draft: Deal) -> History {
     }
   }
 
-  roster = @roster.after(draft.parties)
+  roster = @roster.after(draft.parties, draft.renamings)
   earlier = @obligations.filter(owed => owed.revision != :removed)
   var numbers_used = @numbers_used
   obligations = compare(earlier, on_roster(draft, roster), edit numbers_used)
@@ -204,12 +204,12 @@ fn History.shown(self) -> List<Size> {
   }
 
   claim every at, party in @roster.parties {
-    result.has(at) == (party.is_in_newest or party.is_in_previous)
+    result.has(at) == (party.is_in_newest() or party.is_in_previous)
   }
 
   var found = List<Size>()
   for at, party in @roster.parties {
-    if party.is_in_newest or party.is_in_previous { found.push(at) }
+    if party.is_in_newest() or party.is_in_previous { found.push(at) }
   }
 
   found
@@ -248,7 +248,7 @@ fn changes_among(parties: [rosters.Party], since: Text?) -> Changes {
   var changes = Changes { since }
   for place, party in parties {
     if not party.is_in_previous { changes.parties_added.push(place) }
-    if not party.is_in_newest { changes.parties_removed.push(place) }
+    if not party.is_in_newest() { changes.parties_removed.push(place) }
   }
 
   changes

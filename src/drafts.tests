@@ -64,6 +64,23 @@ test "the wording has what's shown of the previous draft, and nothing older" {
   expect history_of(texts.map(text => text[..])).deal().wording() == " Ann Bob B b e b c d"
 }
 
+test "a renamed party's obligations are compared as if its name had never changed" {
+  renamed = """
+    renamed: Ann -> Cy
+    party: Bob
+    owes: Cy -> Bob: Pay for Cy.
+    owes: Cy -> Bob: a
+    """
+  expect told([owing(["a", "Pay for Ann.", "b"]), renamed])
+    == ["1 unchanged a", "2 changed Pay for Cy. was Pay for Ann.", "3 removed b"]
+}
+
+test "in the oldest draft, a renamed party is just a party" {
+  history = history_of(["renamed: Ann -> Cy\nrenamed: Ann -> Di"])
+  expect history.deal() == Deal { parties: ["Cy", "Di"] }
+  expect history.party_keys().map(key => key.print) == ["cy", "di"]
+}
+
 // These all want the same key.
 type Name = bud | buck | burt | bunny
 

@@ -1,10 +1,21 @@
 // Remembers every party of the drafts so far, so that none loses its key or takes another's.
 import unicode
 import ./braille
+import ./deals { Renaming }
 import ./keys { Key }
+import ./source { Mistake }
 
-// The name is as it was last spelled.
-pub data Party { name: Text, is_in_previous: Bool, is_in_newest: Bool }
+pub data Party {
+  name: Text,  // As it was last spelled.
+  is_in_previous: Bool,
+  drafts_missed: Size = 0,  // Since the last one that listed it.
+}
+
+pub fn Party.is_in_newest(self) -> Bool { @drafts_missed == 0 }
+
+pub spec fn Party.is_named(self, name: Str) -> Bool {
+  unicode.name_key(@name) == unicode.name_key(name)
+}
 
 // The parties and their keys are in the order that they first appeared.
 pub type Roster {
@@ -21,16 +32,23 @@ pub type Roster {
   }
   claim are_indexed(@parties, @positions)
 
-// Each party is found by its name, so none is on the roster twice.
+// Renaming can leave several parties with one name, but only one of them is in the newest draft,
+// and that's the one that the name finds.
 spec fn are_indexed(parties: [Party], positions: Map<Text, Size>) -> Bool {
-  (every at, party in parties { positions.get(unicode.name_key(party.name)) == at })
+  (every at, party in parties {
+    positions.get(unicode.name_key(party.name)) is some(found)
+      and (found == at or not party.is_in_newest())
+  })
     and every id, at in positions {
       at < parties.size and unicode.name_key(parties[at].name) == id
     }
 }
 
+// The party has this name, and no other party of the newest draft does.
 pub spec fn Roster.is_named(self, at: Size, name: Str) -> Bool {
-  at < @parties.size and unicode.name_key(@parties[at].name) == unicode.name_key(name)
+  at < @parties.size and @parties[at].is_named(name) and every other, party in @parties {
+    other == at or not (party.is_in_newest() and party.is_named(name))
+  }
 }
 
 // Each of these is a party of the newest draft, and is spelled as that draft has it.
@@ -40,48 +58,99 @@ pub spec fn are_listed(names: [Text], parties: [Party]) -> Bool {
 
 spec fn is_listed(name: Str, names: [Text], parties: [Party]) -> Bool {
   any party in parties {
-    party.is_in_newest
-      and names.has(party.name)
-      and unicode.name_key(party.name) == unicode.name_key(name)
+    party.is_in_newest() and names.has(party.name) and party.is_named(name)
   }
 }
 
+pub spec fn renames(renaming: Renaming, earlier: Party) -> Bool {
+  earlier.is_in_newest() and earlier.is_named(renaming.old_name)
+}
+
+// It has the name that a renaming gives it, or else the same one as before.
+spec fn Party.follows(self, earlier: Party, renamings: [Renaming]) -> Bool {
+  @is_in_previous == earlier.is_in_newest()
+    and (@is_named(earlier.name) or any renaming in renamings { renames(renaming, earlier) })
+    and every renaming in renamings {
+      if renames(renaming, earlier) { @is_in_newest() and @is_named(renaming.new_name) }
+    }
+}
+
 // Every earlier party is still in its position, with the same key in the same braille.
-pub spec fn Roster.follows(self, earlier: Roster) -> Bool {
+pub spec fn Roster.follows(self, earlier: Roster, renamings: [Renaming]) -> Bool {
   identical(@table, earlier.table) and every at, party in earlier.parties {
-    @is_named(at, party.name) and @party_keys[at] == earlier.party_keys[at]
+    at < @parties.size
+      and @parties[at].follows(party, renamings)
+      and @party_keys[at] == earlier.party_keys[at]
   }
 }
 
 pub fn Roster.new(take table: braille.Table) -> Roster { Roster { table } }
 
-// Returns the roster after one more draft, which lists these parties.
-pub fn Roster.after(self, names: [Text]) -> Roster {
-  claim if succeeds { result.follows(self) and are_listed(names, result.parties) }
+// Returns the roster after one more draft, which lists these parties, some of them by renamings.
+pub fn Roster.after(self, names: [Text], renamings: [Renaming] = []) -> Roster {
+  claim if succeeds {
+    result.follows(self, renamings) and are_listed(names, result.parties)
+  }
 
-  var parties = @parties.map(party => {
-    Party { name: party.name, is_in_previous: party.is_in_newest, is_in_newest: false }
-  })
-
-  var positions = copy @positions, newcomers = List<Text>()
+  var parties = @renamed_parties(renamings)
+  var positions = positions_by_name(parties), newcomers = List<Text>()
   for index, name in names {
     invariant every done in names[..index] { is_listed(done, names, parties) }
     invariant parties.size == @parties.size + newcomers.size and are_indexed(parties, positions)
-    invariant every at, party in @parties {
-      unicode.name_key(parties[at].name) == unicode.name_key(party.name)
-    }
+    invariant every at, party in @parties { parties[at].follows(party, renamings) }
 
     if positions.get(unicode.name_key(name)) is some(at) {
-      parties[at] = Party { ..parties[at], name, is_in_newest: true }
+      parties[at] = Party { ..parties[at], name, drafts_missed: 0 }
     } else {
       positions[unicode.name_key(name)] = parties.size
-      parties.push(Party { name, is_in_previous: false, is_in_newest: true })
+      parties.push(Party { name, is_in_previous: false })
       newcomers.push(name)
     }
   }
 
   party_keys = copy @party_keys + keys.invent(newcomers, @table, given: @party_keys)
   Roster { table: copy @table, parties, party_keys, positions }
+}
+
+// Returns the parties as they stand once the next draft has listed just those that it renames. Old
+// names are looked up in the roster as it was, so two parties can swap names.
+fn Roster.renamed_parties(self, renamings: [Renaming]) -> List<Party> {
+  var parties = @parties.map(party => Party {
+    name: party.name,
+    is_in_previous: party.is_in_newest(),
+    drafts_missed: party.drafts_missed + 1,
+  })
+
+  for Renaming { line_number, old_name, new_name } in renamings {
+    at = @position_in_newest(old_name) else fail Mistake {
+      line_number,
+      message: "{old_name} isn't listed as a party in the draft just before",
+    }
+
+    if parties[at].is_in_newest() {
+      fail Mistake { line_number, message: "{old_name} is renamed twice" }
+    }
+
+    parties[at] = Party { name: new_name, is_in_previous: true }
+  }
+
+  parties
+}
+
+// A name that several parties have goes to the one that was listed most recently.
+fn positions_by_name(parties: [Party]) -> Map<Text, Size> {
+  var positions = Map<Text, Size>()
+  for at, party in parties {
+    edit found = positions.get_or_insert(unicode.name_key(party.name), at)
+    if party.drafts_missed < parties[found].drafts_missed { found = at }
+  }
+
+  positions
+}
+
+fn Roster.position_in_newest(self, name: Str) -> Size? {
+  at = try @positions.get(unicode.name_key(name))
+  if @parties[at].is_in_newest() { at } else { none }
 }
 
 // The party has to be on the roster, though its name may be in another case.

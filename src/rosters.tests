@@ -17,7 +17,7 @@ test "a newcomer doesn't take the key of a party that's listed after it" {
 test "a party that left keeps its key from newcomers, and has it again when it returns" {
   roster = after_all([["Dana Reyes", "Ann"], ["Ann"], ["Dave Ross"], ["Dana Reyes", "Dave Ross"]])
   expect roster.listed() == ["dr Dana Reyes", "an Ann", "da Dave Ross"]
-  expect roster.parties.map(party => (party.is_in_previous, party.is_in_newest))
+  expect roster.parties.map(party => (party.is_in_previous, party.is_in_newest()))
     == [(false, true), (false, false), (true, true)]
 }
 
@@ -47,4 +47,77 @@ test "the keys are those of one deal that lists everyone as they appeared" (
   }
 
   expect after_all(drafts).party_keys == keys.invent(everyone, english())
+}
+
+// Each draft is its lines, with a semicolon after each but the last.
+fn after_drafts(drafts: [Str]) -> Roster {
+  var roster = Roster.new(english())
+  for lines in drafts {
+    draft = deals.parse(lines.replace(";", "\n"))
+    roster = roster.after(draft.parties, draft.renamings)
+  }
+
+  roster
+}
+
+fn Roster.newest(self) -> List<Text> {
+  var found = List<Text>()
+  for at, line in @listed() {
+    if @parties[at].is_in_newest() { found.push(line) }
+  }
+
+  found
+}
+
+const ann_and_bob = "party: Ann; party: Bob"
+
+test "a renamed party keeps its key and its place, in later drafts too" {
+  renamed = "party: Bob; renamed: ANN -> Cy"
+  expect after_drafts([ann_and_bob, renamed]).listed() == ["an Cy", "bo Bob"]
+  expect after_drafts([ann_and_bob, renamed, "party: Bob", "party: CY"]).newest() == ["an CY"]
+}
+
+test "two parties can swap names, or pass one on" {
+  expect after_drafts([ann_and_bob, "renamed: Ann -> Bob; renamed: Bob -> Ann"]).listed()
+    == ["an Bob", "bo Ann"]
+  expect after_drafts([ann_and_bob, "renamed: Ann -> Bob; renamed: Bob -> Cy"]).listed()
+    == ["an Bob", "bo Cy"]
+}
+
+test "whoever takes up an old name is a newcomer" {
+  drafts = each(
+    ["party: Ann", "party: Ann; renamed: Ann -> Cy"][..],
+    ["party: Ann", "renamed: Ann -> Cy; party: Ann"][..],
+    ["party: Ann", "renamed: Ann -> Cy", "party: Ann"][..],
+  )
+  expect after_drafts(drafts).listed() == ["an Cy", "aa Ann"]
+}
+
+test "a name that two parties have had means the one that was listed last" {
+  (lines, taker, other) =
+    each(("renamed: Ann -> Bob", "an Bob", "bo Bob"), ("renamed: Bob -> Ann", "bo Ann", "an Ann"))
+  name = taker[3..]
+  expect after_drafts([ann_and_bob, lines]).newest() == [taker]
+  expect after_drafts([ann_and_bob, lines, "party: Cy", "party: {name}"]).newest() == [taker]
+  expect after_drafts([ann_and_bob, lines, "party: {name}; renamed: {name} -> Cy"])
+    .newest()
+    .has(other)
+}
+
+test "only a party of the draft just before can be renamed, and only once" {
+  before = each("party: Bob", "renamed: Ann -> Bob")
+  new_name = each("Cy", "ann")
+  expect after_drafts([
+    "party: Ann",
+    before,
+    "party: Bob; renamed: ANN -> {new_name}",
+  ]) fails Mistake {
+    line_number: 2,
+    message: "ANN isn't listed as a party in the draft just before",
+  }
+
+  expect after_drafts([
+    "party: Ann",
+    "renamed: Ann -> {new_name}; renamed: ANN -> Di",
+  ]) fails Mistake { line_number: 2, message: "ANN is renamed twice" }
 }
