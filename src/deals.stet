@@ -27,7 +27,12 @@ pub fn Obligation.has_parties_of(self, other: Obligation) -> Bool {
 
 // What a comparison found, besides the obligations' revisions. `since` is the previous draft's
 // title.
-pub data Changes { since: Text?, parties_added: List<Size> = [], parties_removed: List<Size> = [] }
+pub data Changes {
+  since: Text?,
+  parties_added: List<Size> = [],
+  parties_removed: List<Size> = [],
+  old_names: Map<Size, Text> = Map(),  // Of the parties that were renamed, in their order.
+}
 
 // A draft's line that says that its party `new_name` is the previous draft's `old_name`.
 pub data Renaming { line_number: Int, old_name: Text, new_name: Text }
@@ -40,10 +45,16 @@ pub data Deal {
   changes: Changes? = none,
 }
 
+pub fn Deal.old_name(self, party: Size) -> Text? {
+  changes = try @changes
+  changes.old_names.get(party)
+}
+
 // Every word that the assistant wrote for the reader.
 pub fn Deal.wording(self) -> Text {
   var texts: List<Text> = [@title else ""] + @parties
   if @changes is some(changes) and changes.since is some(title) { texts.push(title) }
+  if @changes is some(changes) { texts.append(changes.old_names.values()) }
   for obligation in @obligations {
     texts.push(obligation.text)
     if obligation.was is some(text) { texts.push(text) }

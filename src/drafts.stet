@@ -249,6 +249,7 @@ fn changes_among(parties: [rosters.Party], since: Text?) -> Changes {
   for place, party in parties {
     if not party.is_in_previous { changes.parties_added.push(place) }
     if not party.is_in_newest() { changes.parties_removed.push(place) }
+    if party.was is some(name) { changes.old_names[place] = name }
   }
 
   changes

@@ -30,6 +30,31 @@ spec fn tells_of_party(
     and detail.bytes == start.bytes + numbers.join(" ")
 }
 
+// Where a party's entry is, if each earlier one is followed by any entry for its old name.
+spec fn party_place(deal: Deal, party: Int) -> Int {
+  party + range_list(0, party).count(earlier => deal.old_name(earlier) is not none)
+}
+
+// The party's entry is in its place, and any old name is in the next.
+spec fn lists_party(
+  listed: [Entry],
+  party: Size,
+  deal: Deal,
+  party_keys: [Key],
+  sheets: [Sheet],
+) -> Bool {
+  at = party_place(deal, party)
+  (some(entry), some(key)) = (listed.get(at), party_keys.get(party)) else return false
+  tells_of_party(entry, party, deal, party_keys, sheets)
+    and is_followed_by_was(listed, at, key.print, deal.old_name(party))
+}
+
+// If there's an old name or wording, the next entry gives it under the same label.
+spec fn is_followed_by_was(listed: [Entry], at: Int, label: Str, was: Text?) -> Bool {
+  text = was else return true
+  listed.get(at + 1) is some(:item(head, detail)) and head == "{label} was" and detail == text
+}
+
 // The entry has all of the obligation, and names a sheet that has its line.
 spec fn tells_of_obligation(
   entry: Entry,
@@ -90,6 +115,7 @@ fn change_entries(changes: Changes, deal: Deal, party_keys: [Key]) -> List<Entry
     + listing("removed", numbers_of(deal, :removed))
     + listing("parties added", changes.parties_added.map(party => party_keys[party].print))
     + listing("parties removed", changes.parties_removed.map(party => party_keys[party].print))
+    + listing("parties renamed", changes.old_names.map((party, _) => party_keys[party].print))
 
   var found: List<Entry> = [:heading("changes")]
   if changes.since is some(title) { found.push(:item("since {title}", "")) }
@@ -107,13 +133,18 @@ fn listing(start: Str, items: [Text]) -> List<Entry> {
 }
 
 fn party_entries(deal: Deal, party_keys: [Key], sheets: [Sheet]) -> List<Entry> {
-  claim result.size == deal.parties.size
-  claim every party, entry in result { tells_of_party(entry, party, deal, party_keys, sheets) }
+  claim result.size == party_place(deal, deal.parties.size)
+  claim every party in 0..deal.parties.size { lists_party(result, party, deal, party_keys, sheets) }
 
   numbers = party_sheets(deal.parties.size, sheets)
-  List.filled_by(deal.parties.size, party => {
-    Entry.item("{party_keys[party].print} {deal.parties[party]}", on_sheets(numbers[party]))
-  })
+  var found = List<Entry>()
+  for party, name in deal.parties {
+    key = party_keys[party].print
+    found.push(:item("{key} {name}", on_sheets(numbers[party])))
+    if deal.old_name(party) is some(old_name) { found.push(:item("{key} was", old_name)) }
+  }
+
+  found
 }
 
 fn on_sheets(numbers: [Int]) -> Text {

@@ -83,3 +83,35 @@ test "a comparison that finds nothing says so" {
   expect printed(key_for("title: B\nparty: Ann", :a4, after: ["title: A\nparty: Ann"]))
     == "B\n\nchanges\nsince A\nnone{parties}"
 }
+
+test "renamed parties end the changes, and each has its old name as the previous draft spelled it" {
+  before = "party: Newco\nparty: Seller\nparty: Lender"
+  now = "renamed: LENDER -> First Bank\nparty: Ann\nrenamed: newco -> Falcon"
+  expect printed(key_for(now, :tabloid, after: [before.upper_ascii(), before])) == """
+    changes
+    parties added an
+    parties removed se
+    parties renamed ne le
+
+    parties
+    ne Falcon
+      on sheet 1
+    ne was
+      Newco
+    se Seller
+      on sheet 1
+    le First Bank
+      on sheet 1
+    le was
+      Lender
+    an Ann
+      on sheet 1
+
+    """
+}
+
+test "a renaming isn't mentioned if it's in an earlier draft, or only changes the case" {
+  unchanged = "changes\nnone\n\nparties\nan CY\n  on sheet 1\n"
+  now = each("party: CY", "renamed: cy -> CY")
+  expect printed(key_for(now, :a4, after: ["party: Ann", "renamed: Ann -> Cy"])) == unchanged
+}

@@ -228,6 +228,20 @@ test "the table needs just the characters that are shown, and their file is name
   })
 }
 
+test "an old name needs braille only while it's shown, and as it's shown" with scenarios {
+  (foreign, renamed) = ("party: Aßen", "renamed: Assen -> Cy")
+  with_tool(() => {
+    expect run_drafts([foreign, renamed])
+      == refused(1, "draft1.txt: the braille table lacks ß (U+00DF)")
+    expect run_drafts(["party: Ann", "renamed: Ann -> ¥"])
+      == refused(1, "draft2.txt: the braille table lacks ¥ (U+00A5)")
+    expect run_drafts([foreign, renamed, "party: Cy"]).exit_code == 0
+    expect run_drafts([foreign, "renamed: Aßen -> Assen"]).exit_code == 0
+    expect run_drafts(["party: Assen", "renamed: Aßen -> Cy"]).exit_code == 0
+    expect run_drafts(["renamed: Aßen -> Cy"]).exit_code == 0
+  })
+}
+
 fn expect_key(texts: [Str], printed: Str) {
   with_tool(() => {
     expect run_drafts(texts) == CommandResult { exit_code: 0, stdout: "{printed}\n" }

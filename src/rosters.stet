@@ -6,7 +6,8 @@ import ./keys { Key }
 import ./source { Mistake }
 
 pub data Party {
-  name: Text,  // As it was last spelled.
+  name: Text,         // As it was last spelled.
+  was: Text? = none,  // The previous draft's name for it, if the newest changed more than the case.
   is_in_previous: Bool,
   drafts_missed: Size = 0,  // Since the last one that listed it.
 }
@@ -131,7 +132,9 @@ fn Roster.renamed_parties(self, renamings: [Renaming]) -> List<Party> {
       fail Mistake { line_number, message: "{old_name} is renamed twice" }
     }
 
-    parties[at] = Party { name: new_name, is_in_previous: true }
+    is_same_name = unicode.name_key(old_name) == unicode.name_key(new_name)
+    was: Text? = if is_same_name { none } else { @parties[at].name }
+    parties[at] = Party { name: new_name, was, is_in_previous: true }
   }
 
   parties
