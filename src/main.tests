@@ -531,3 +531,264 @@ test "the oldest draft's marks only say what's gone, which needs no braille" wit
     Saved 2 pages in pages.
     """)
 }
+
+const newco = """
+  title: Mill, draft 1
+  party: Newco
+  party: Seller
+  owes: Seller -> Newco: Convey the mill.
+  owes: Newco -> Seller: Pay $3,800,000 at closing.
+  """
+
+const falcon = """
+  title: Mill, draft 2
+  renamed: Newco -> Falcon Holdings LLC
+  party: Seller
+  owes: Seller -> Falcon Holdings LLC: Convey the mill.
+  owes: Falcon Holdings LLC -> Seller: Pay $3,800,000 at closing.
+  """
+
+test "a change of name alone changes no obligation" with scenarios {
+  expect_key([newco, falcon], """
+    Mill, draft 2
+
+    changes
+    since Mill, draft 1
+    parties renamed ne
+
+    parties
+    ne Falcon Holdings LLC
+      on sheet 1
+    ne was
+      Newco
+    se Seller
+      on sheet 1
+
+    lines
+    an arrow points to the party that is owed
+    solid means unchanged
+
+    obligations
+    1 se to ne unchanged sheet 1
+      Convey the mill.
+    2 ne to se unchanged sheet 1
+      Pay $3,800,000 at closing.
+
+    Saved 2 pages in pages.
+    """)
+}
+
+test "wording that mentions a new name has changed" with scenarios {
+  first = """
+    party: Newco
+    party: Seller
+    party: Lender
+    owes: Seller -> Newco: Convey the mill to Newco.
+    owes: Lender -> Newco: Lend $3,000,000.
+    """
+  second = """
+    renamed: LENDER -> First Bank
+    party: Seller
+    renamed: newco -> Falcon
+    owes: First Bank -> Falcon: Lend $3,000,000.
+    owes: Seller -> falcon: Convey the mill to Falcon.
+    """
+  expect_key([first, second], """
+    changes
+    changed 1
+    parties renamed ne le
+
+    parties
+    ne Falcon
+      on sheet 1
+    ne was
+      Newco
+    se Seller
+      on sheet 1
+    le First Bank
+      on sheet 1
+    le was
+      Lender
+
+    lines
+    an arrow points to the party that is owed
+    solid means unchanged
+    dashed means changed
+
+    obligations
+    1 se to ne changed sheet 1
+      Convey the mill to Falcon.
+    1 was
+      Convey the mill to Newco.
+    2 le to ne unchanged sheet 1
+      Lend $3,000,000.
+
+    Saved 2 pages in pages.
+    """)
+}
+
+test "a later draft lists a renamed party by its new name, and keeps its key" with scenarios {
+  third = """
+    title: Mill, draft 3
+    party: Seller
+    party: Falcon Holdings LLC
+    owes: Seller -> Falcon Holdings LLC: Convey the mill.
+    owes: Falcon Holdings LLC -> Seller: Pay $3,600,000 at closing.
+    """
+  expect_key([newco, falcon, third], """
+    Mill, draft 3
+
+    changes
+    since Mill, draft 2
+    changed 2
+
+    parties
+    ne Falcon Holdings LLC
+      on sheet 1
+    se Seller
+      on sheet 1
+
+    lines
+    an arrow points to the party that is owed
+    solid means unchanged
+    dashed means changed
+
+    obligations
+    1 se to ne unchanged sheet 1
+      Convey the mill.
+    2 ne to se changed sheet 1
+      Pay $3,600,000 at closing.
+    2 was
+      Pay $3,800,000 at closing.
+
+    Saved 2 pages in pages.
+    """)
+}
+
+test "a party can be renamed again" with scenarios {
+  third = """
+    party: Seller
+    party: Nell Evans
+    renamed: Falcon Holdings LLC -> Falcon Inc.
+    owes: Seller -> Falcon Inc.: Convey the mill.
+    """
+  expect_key([newco, falcon, third], """
+    changes
+    since Mill, draft 2
+    removed 2
+    parties added nl
+    parties renamed ne
+
+    parties
+    ne Falcon Inc.
+      on sheet 1
+    ne was
+      Falcon Holdings LLC
+    se Seller
+      on sheet 1
+    nl Nell Evans
+      on sheet 1
+
+    lines
+    an arrow points to the party that is owed
+    solid means unchanged
+    dotted means removed
+
+    obligations
+    1 se to ne unchanged sheet 1
+      Convey the mill.
+    2 ne to se removed sheet 1
+      Pay $3,800,000 at closing.
+
+    Saved 2 pages in pages.
+    """)
+}
+
+test "with no earlier draft, a renamed party is keyed by its new name" with scenarios {
+  expect_key([falcon], """
+    Mill, draft 2
+
+    parties
+    fh Falcon Holdings LLC
+      on sheet 1
+    se Seller
+      on sheet 1
+
+    lines
+    an arrow points to the party that is owed
+    solid means unchanged
+
+    obligations
+    1 se to fh unchanged sheet 1
+      Convey the mill.
+    2 fh to se unchanged sheet 1
+      Pay $3,800,000 at closing.
+
+    Saved 2 pages in pages.
+    """)
+}
+
+test "a renaming that only changes the case isn't a change" with scenarios {
+  second = """
+    title: Mill, draft 2
+    renamed: Newco -> NewCo
+    party: Seller
+    owes: Seller -> Newco: Convey the mill.
+    owes: Newco -> Seller: Pay $3,800,000 at closing.
+    """
+  expect_key([newco, second], """
+    Mill, draft 2
+
+    changes
+    since Mill, draft 1
+    none
+
+    parties
+    ne NewCo
+      on sheet 1
+    se Seller
+      on sheet 1
+
+    lines
+    an arrow points to the party that is owed
+    solid means unchanged
+
+    obligations
+    1 se to ne unchanged sheet 1
+      Convey the mill.
+    2 ne to se unchanged sheet 1
+      Pay $3,800,000 at closing.
+
+    Saved 2 pages in pages.
+    """)
+}
+
+test "a mistake in a renaming names that file and line, and nothing is saved" with scenarios {
+  unlisted = falcon.replace("Newco", "Oldco")
+  mistake = "draft2.txt, line 2: Oldco isn't listed as a party in the draft just before"
+  with_tool(() => {
+    expect run_drafts([newco, unlisted]) == refused(1, mistake)
+    expect run_drafts([newco, unlisted, newco]) == refused(1, mistake)
+    expect run_drafts([newco, falcon.replace("Newco -> Falcon Holdings LLC", "Newco")])
+      == refused(1, "draft2.txt, line 2: expected renamed: OLD NAME -> NEW NAME")
+    expect run_drafts([newco, "{falcon}\nrenamed: Newco -> Hawk"])
+      == refused(1, "draft2.txt, line 6: Newco is renamed twice")
+    expect read_file("pages/key-1.svg") is none
+  })
+}
+
+fn pages_from(texts: [Str]) -> List<Text> {
+  outcome = run_drafts(texts)
+  expect outcome.stdout.ends_with(saved_two)
+  ["key-1", "sheet-1"].map(name => read_file("pages/{name}.svg") else panic("it was saved"))
+}
+
+test "a renaming in the oldest draft, or of the case, gives the pages of party:" with scenarios {
+  listed = falcon.replace("renamed: Newco ->", "party:")
+  recased = falcon.replace("Newco", "FALCON holdings LLC")
+  with_tool(() => {
+    expect pages_from([falcon]) == pages_from([listed])
+    expect pages_from([falcon, listed]) == pages_from([listed, listed])
+    expect pages_from([listed, recased]) == pages_from([listed, listed])
+  })
+}
