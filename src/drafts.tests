@@ -85,45 +85,117 @@ test "in the oldest draft, a renamed party is just a party" {
 type Name = bud | buck | burt | bunny
 
 // A party that's only mentioned in a term is listed too. The terms are between `hub` and another.
-data Draft { hub: Name, others: List<Name>, is_in_capitals: Bool, terms: List<Term> }
-data Term { other: Name, clause: Clause, mark: Revision }
-
-fn Draft.names(self) -> List<Text> {
-  names = @others + @terms.map(term => term.other) + [@hub]
-  Set.of(names).keys().map(name => "{name.name}")
+data Draft {
+  hub: Name,
+  others: List<Name>,
+  is_in_capitals: Bool,
+  terms: List<Term>,
+  old_names: Map<Name, Name>,  // By the new name.
 }
 
-fn Draft.spelling(self, name: Str) -> Text {
-  if @is_in_capitals { name.upper_ascii() } else { name }
+data Term { other: Name, clause: Clause, mark: Revision }
+
+fn Draft.names(self) -> List<Name> {
+  Set.of(@others + @terms.map(term => term.other) + [@hub]).keys()
+}
+
+// Drops the renamings that would be refused.
+fn mended(drafts: [Draft]) -> List<Draft> {
+  List.filled_by(drafts.size, at => {
+    var old_names = Map<Name, Name>()
+    for name in drafts[at].names() {
+      old_name = drafts[at].old_names.get(name) else continue
+      if at == 0
+          or (drafts[at - 1].names().has(old_name) and not old_names.values().has(old_name)) {
+        old_names[name] = old_name
+      }
+    }
+
+    Draft { ..drafts[at], old_names }
+  })
+}
+
+fn Draft.spelling(self, name: Name) -> Text {
+  if @is_in_capitals { name.name.upper_ascii() } else { name.name }
 }
 
 // Returns who owes whom, the wording and the mark of each line.
-fn Draft.lines(self) -> List<(Text, Text, Revision)> {
+fn Draft.lines(self, call: fn(Name) -> Text) -> List<(Text, Text, Revision)> {
   @terms.filter(term => term.other != @hub).map(term => {
     (from, to) = if term.clause.is_reversed { (term.other, @hub) } else { (@hub, term.other) }
-    ("{from.name} -> {to.name}", term.clause.text(), term.mark)
+    ("{call(from)} -> {call(to)}", term.clause.text(), term.mark)
   })
 }
 
 fn Draft.text(self, is_oldest: Bool) -> Text {
-  var text = @names().map(name => "party: {@spelling(name)}\n").join("")
-  for (parties, wording, mark) in @lines() {
+  var text = ""
+  for name in @names() {
+    start = if @old_names.get(name) is some(was) { "renamed: {was.name} ->" } else { "party:" }
+    text.add("{start} {@spelling(name)}\n")
+  }
+
+  for (parties, wording, mark) in @lines(name => name.name) {
     text.add("{if is_oldest { mark.name } else { "owes" }}: {parties}: {wording}\n")
   }
 
   text
 }
 
-// A slow model of the numbers and revisions, which knows parties only by name.
-fn plain_obligations(drafts: [Draft]) -> List<Text> {
+fn texts_of(drafts: [Draft]) -> List<Text> {
+  List.filled_by(drafts.size, at => drafts[at].text(is_oldest: at == 0))
+}
+
+// Who each of a draft's names is. Parties are counted in the order that they first appeared.
+type Cast = Map<Name, Size>
+
+// A slow model of who is who. Returns each draft's cast, and each party's first name.
+fn plain_casts(drafts: [Draft]) -> (List<Cast>, List<Text>) {
+  var casts = List<Cast>(), first_names = List<Text>()
+  for draft in drafts {
+    var renamed = Cast()
+    if casts.last() is some(previous) {
+      for name, old_name in draft.old_names { renamed[name] = previous[old_name] }
+    }
+
+    var cast = Cast()
+    for name in draft.names() {
+      cast[name] =
+        renamed.get(name) else last_known_as(name, casts + [renamed]) else first_names.size
+      if cast[name] == first_names.size { first_names.push(name.name) }
+    }
+
+    casts.push(cast)
+  }
+
+  (casts, first_names)
+}
+
+// The latest party to have had the name, of those that haven't had another since.
+fn last_known_as(name: Name, casts: [Cast]) -> Size? {
+  for at, cast in reverse casts {
+    party = cast.get(name) else continue
+    if casts[at + 1..].all(later => not later.values().has(party)) { return party }
+  }
+
+  none
+}
+
+fn Draft.name_of(self, party: Size, cast: Cast) -> Text? {
+  name = try @names().first_where(each => cast[each] == party)
+  @spelling(name)
+}
+
+// A slow model of the numbers and revisions, which knows parties only by their keys.
+fn plain_obligations(drafts: [Draft], casts: [Cast], all_keys: [Key]) -> List<Text> {
   var live = List<(Int, Text, Text)>(), highest = 0, said = List<Text>()
-  for (parties, wording, mark) in drafts[0].lines() {
+  for (parties, wording, mark) in drafts[0].lines(name => all_keys[casts[0][name]].print) {
     highest += 1
     if mark != :removed { live.push((highest, parties, wording)) }
   }
 
-  for draft in drafts[1..] {
-    lines = draft.lines().map(((parties, wording, _)) => (parties, wording))
+  for n in 1..drafts.size {
+    marked = drafts[n].lines(name => all_keys[casts[n][name]].print)
+    lines = marked.map(((parties, wording, _)) => (parties, wording))
     matches = plain_matches(live.map(((_, parties, wording)) => (parties, wording)), lines)
     said = []
     for at, (number, parties, was) in replace(edit live, []) {
@@ -149,33 +221,76 @@ fn plain_obligations(drafts: [Draft]) -> List<Text> {
   said
 }
 
+// Each obligation as it's drawn, with its parties' keys.
+fn History.drawn(self) -> List<Text> {
+  party_keys = @party_keys()
+  @deal().obligations.map(owed => {
+    parties = "{party_keys[owed.from].print} -> {party_keys[owed.to].print}"
+    was = if owed.was is some(text) { " was {text}" } else { "" }
+    "{owed.number} {parties} {owed.revision.name} {owed.text}{was}"
+  })
+}
+
+fn expect_as_modeled(drafts: [Draft]) {
+  texts = texts_of(drafts)
+  history = history_of(texts.map(text => text[..]))
+  (casts, first_names) = plain_casts(drafts)
+  all_keys = keys.invent(first_names, english())
+  expect history.drawn() == plain_obligations(drafts, casts, all_keys)
+
+  newest = drafts.size - 1
+  var names = List<Text>(), party_keys = List<Key>(), changes = Changes { since: none }
+  for party, key in all_keys {
+    was = drafts[newest - 1].name_of(party, casts[newest - 1])
+    now = drafts[newest].name_of(party, casts[newest])
+    name = now else was else continue
+    if was is none { changes.parties_added.push(names.size) }
+    if now is none { changes.parties_removed.push(names.size) }
+    if was is some(old_name) and old_name.lower_ascii() != name.lower_ascii() {
+      changes.old_names[names.size] = old_name
+    }
+
+    names.push(name)
+    party_keys.push(key)
+  }
+
+  deal = history.deal()
+  expect deal.parties == names and history.party_keys() == party_keys and deal.changes == changes
+}
+
 test "any drafts compare as a slow model says" (
   older: List<Draft>,
   previous: Draft,
   newest: Draft,
 ) {
   drafts = older + [previous, newest]
-  texts = List.filled_by(drafts.size, at => drafts[at].text(is_oldest: at == 0))
+  expect_as_modeled(drafts.map(draft => Draft { ..draft, old_names: Map() }))
+  expect_as_modeled(mended(drafts))
+}
+
+test "a change of name alone changes no obligation" (
+  oldest: Draft,
+  between: List<Draft>,
+  previous: Draft,
+  shift: u8,
+) {
+  texts = texts_of(mended([oldest] + between + [previous]))
   history = history_of(texts.map(text => text[..]))
-  deal = history.deal()
 
-  expect plain_obligations(drafts) == deal.obligations.map(owed => {
-    parties = "{deal.parties[owed.from]} -> {deal.parties[owed.to]}".lower_ascii()
-    was = if owed.was is some(text) { " was {text}" } else { "" }
-    "{owed.number} {parties} {owed.revision.name} {owed.text}{was}"
-  })
-
-  everyone = Set.of(drafts.flat_map(draft => draft.names())).keys()
-  all_keys = keys.invent(everyone, english())
-  var names = List<Text>(), party_keys = List<Key>(), changes = Changes { since: none }
-  for at, name in everyone {
-    (was_in, is_in) = (previous.names().has(name), newest.names().has(name))
-    if not (was_in or is_in) { continue }
-    if not was_in { changes.parties_added.push(names.size) }
-    if not is_in { changes.parties_removed.push(names.size) }
-    names.push(if is_in { newest.spelling(name) } else { previous.spelling(name) })
-    party_keys.push(all_keys[at])
+  // The new names are each other's, or those of parties that have left, or ones that no party had.
+  pool = Name.all.map(name => name.name) + ["Falcon", "Hawk"]
+  new_names = Map.of(Name.all, name => (name, pool[(Int(name) + shift) % pool.size]))
+  var renamed = ""
+  for name in previous.names().reversed() {
+    renamed.add("renamed: {name.name} -> {new_names[name]}\n")
   }
 
-  expect deal.parties == names and history.party_keys() == party_keys and deal.changes == changes
+  for (parties, wording, _) in previous.lines(name => new_names[name]).reversed() {
+    renamed.add("owes: {parties}: {wording}\n")
+  }
+
+  repeated = Draft { ..previous, old_names: Map() }.text(is_oldest: false)
+  after = history.after(deals.parse(renamed))
+  expect after.obligations.all(owed => owed.revision == :unchanged)
+  expect after.drawn() == history.after(deals.parse(repeated)).drawn()
 }
