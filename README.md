@@ -77,9 +77,9 @@ characters that are shown. If nothing changed, the list of changes says `none`.
 between runs, so keys and numbers only carry over through those files. Only the oldest may have
 revision marks. Its `removed` lines use up their numbers, but count as gone.
 
-Parties match by name, whatever its case. A newcomer gets a key that no party has had, and one that
-returns has its old key. Each draft's obligations are compared with those of the draft just before,
-and two can match only if the same party owes the same party.
+Parties match by name, whatever its case, unless they're renamed. A newcomer gets a key that no party
+has had, and one that returns has its old key. Each draft's obligations are compared with those of the
+draft just before, and two can match only if the same party owes the same party.
 1. Those with the same wording, apart from spacing, are `unchanged`, wherever they stand.
 2. Of the rest, two are `changed` if they share at least half of the distinct words of whichever has
    fewer. Pairs that share the most match first. Words are what stands between spaces, so `rent`,
@@ -92,6 +92,40 @@ Ties go to the lowest earlier number, and then to the first line in the later dr
 **Step 2 is a guess.** It can take two unrelated obligations for one that changed, as with "Give
 notice." and "Give access.", or show a thorough rewrite as removed and added. Either way, the key has
 both wordings.
+
+## Renaming a party
+
+In the draft where a party's name changes, write this in place of its `party` line, as
+[draft 3](examples/mill-3.deal) does:
+
+    renamed: Buyer -> Falcon Holdings LLC
+
+That draft's obligations use the new name, and later drafts list it with `party`.
+
+    tmp/main examples/mill-3.deal --after examples/mill-1.deal --after examples/mill-2.deal --braille examples/english.table --out pages
+
+The party keeps its key, in its boxes too, and its place among the parties. The key has both names:
+
+    changes
+    since Mill, draft 2
+    parties renamed bu
+
+    parties
+    bu Falcon Holdings LLC
+      on sheet 1
+    bu was
+      Buyer
+    se Seller
+      on sheet 1
+    ba Bank Union
+      on sheet 1
+
+Its obligations are compared as if its name had never changed, but a new name in their wording is a
+change like any other. Only the newest draft's renamings are mentioned.
+
+It's a mistake if the draft just before doesn't list the old name, whatever its case, or if two lines
+rename the same party. In the oldest draft, or without `--after`, the line is the same as `party` with
+the new name. A renaming that only changes the case isn't mentioned.
 
 ## The braille table
 

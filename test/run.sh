@@ -32,16 +32,22 @@ expect_exit 0 draw --out again --paper a4
 expect_exit 0 draw --out again/
 diff -r pages again
 
-# README.md's comparison runs, and prints the two passages that are shown after it.
-readme=$examples/../README.md
-command=$(sed -n 's|^    tmp/main \(.* --after .*\)|\1|p' "$readme")
+# Runs the command in a section of README.md, which has to print the passages that are shown there.
+# Each passage is named by its first line.
+expect_as_shown() {
+  sed -n "/^## $1\$/,/^## /p" "$examples/../README.md" > section
+  shift
+  expect_exit 0 "$PROGRAM" $(sed -n 's|^    tmp/main ||p' section)
+  for start in "$@"; do
+    sed -n "/^    $start\$/,/^\$/s/^    //p" section > shown
+    test -s shown
+    sed -n "/^$start\$/,/^\$/p" out | grep . | diff shown -
+  done
+}
+
 ln -s "$examples" examples
-expect_exit 0 "$PROGRAM" $command
-for start in changes obligations; do
-  sed -n "/^    $start\$/,/^\$/s/^    //p" "$readme" > shown
-  test -s shown
-  sed -n "/^$start\$/,/^\$/p" out | grep . | diff shown -
-done
+expect_as_shown 'Comparing drafts' changes obligations
+expect_as_shown 'Renaming a party' changes parties
 
 # These folders have other things in them, even if one is named like a page.
 expect_exit 3 draw --out .
