@@ -231,11 +231,15 @@ def example():
     )
 
 
+def party_line(name):
+    return f"renamed: {name}\n" if "->" in name else f"party: {name}\n"
+
+
 def write(path, deal):
     title, names, owed = deal
     Path(path).write_text(
         f"title: {title}\n"
-        + "".join(f"party: {name}\n" for name in names)
+        + "".join(map(party_line, names))
         + "".join(f"{revision}: {a} -> {b}: {text}\n" for a, b, revision, text in owed),
         "utf-8",
     )
@@ -247,7 +251,7 @@ def draw(deal, paper, after=()):
     for at, draft in enumerate(after):
         write(f"draft-{at}", draft)
         command += ["--after", f"draft-{at}"]
-    subprocess.run(command, check=True, stdout=subprocess.DEVNULL)
+    return subprocess.check_output(command, encoding="utf-8")
 
 
 def check(deal, paper):
@@ -257,12 +261,16 @@ def check(deal, paper):
 
 
 def check_pages(title, names, owed, changes=(), was=None):
-    """Returns each party's key. `owed` and `was` go by the obligations' numbers."""
+    """Returns each party's key. `owed` goes by number, and `was` by number or by a party's name."""
+    was = was or {}
     paths = sorted(Path("pages").iterdir())
     key_count = sum(path.name.startswith("key") for path in paths)
     entries, meanings = read_key(paths[:key_count])
 
-    keys = [entry.split()[0] for entry in entries[2 + len(changes):][:len(names)]]
+    keys, at = [], 2 + len(changes)
+    for name in names:
+        keys.append(entries[at].split()[0])
+        at += 2 if name in was else 1
     assert len(set(keys)) == len(names)
     key_of = dict(zip(names, keys))
 
@@ -280,17 +288,21 @@ def check_pages(title, names, owed, changes=(), was=None):
     assert [line[:4] for line in found] == [
         (n, key_of[a], key_of[b], revision) for n, (a, b, revision, _) in owed.items()
     ]
-    told = []
+    parties, told = [], []
+    for name, key in key_of.items():
+        sheets = sheets_of[key]
+        parties.append(f"{key} {name} on sheet{'s' * (len(sheets) > 1)} {' '.join(sheets)}")
+        if name in was:
+            parties.append(f"{key} was {was[name]}")
     for n, a, b, revision, sheet in found:
         told.append(f"{n} {a} to {b} {revision} sheet {sheet} {owed[n][3]}")
-        if was and n in was:
+        if n in was:
             told.append(f"{n} was {was[n]}")
     assert entries == [
         title,
         *changes,
         "parties",
-        *(f"{key} {name} on sheet{'s' * (len(sheets_of[key]) > 1)} {' '.join(sheets_of[key])}"
-          for name, key in key_of.items()),
+        *parties,
         "lines",
         "an arrow points to the party that is owed",
         "obligations",
@@ -333,11 +345,28 @@ def check_comparison(paper):
     assert key_of == {"Acme": "ac", "Blue Fund": "bf", "Zed": "ze", "Ace": "ae"}
 
 
+def check_renaming(paper):
+    """Two parties of a deal of 23 obligations get their real names, and nothing else changes."""
+    def owed_among(names):
+        return [(names[n % 3], names[(n + 1) % 3], "owes", f"Pay {n}.") for n in range(23)]
+
+    old = ["Newco", "Seller", "The Lender that is still to be chosen under § 2.1(b)"]
+    new = ["Falcon Holdings LLC", "Seller", "Fund No.5"]
+    listed = [f"{old[2].lower()} -> {new[2]}", "Seller", f"NEWCO -> {new[0]}"]
+    draw(("Draft 2", listed, owed_among(new)), paper, after=[("Draft 1", old, owed_among(old))])
+
+    owed = {n: (a, b, "unchanged", text) for n, (a, b, _, text) in enumerate(owed_among(new), 1)}
+    changes = ["changes", "since Draft 1", "parties renamed ne tl"]
+    key_of = check_pages("Draft 2", new, owed, changes, {new[0]: old[0], new[2]: old[2]})
+    assert list(key_of.values()) == ["ne", "se", "tl"]
+
+
 for paper in ["braille", "letter", "tabloid", "a4", "a3"]:
     check(example(), paper)
     check(made_up(2, 11), paper)
     check(made_up(9, len(TERMS)), paper)
     check_comparison(paper)
+    check_renaming(paper)
 
 # This has keys of three letters, and many parties with no obligations.
 check(made_up(700, 120), "braille")
@@ -366,3 +395,10 @@ last = ("Big", ["Ann", "Bob"], [("Ann", "Bob", "owes", "Pay the b4999")])
 draw(last, "braille", after=[priced("a"), priced("b"), last])
 check_pages("Big", ["Ann", "Bob"], {5000: ("Ann", "Bob", "unchanged", "Pay the b4999")},
             ["changes", "since Big", "none"])
+
+# Nor by 5,000 parties that each take the next one's name.
+names = [f"Fund {n}" for n in range(5000)]
+passed_on = [f"{a} -> {b}" for a, b in zip(names, names[1:] + names[:1])]
+printed = draw(("Big", passed_on, []), "braille", after=[("Big", names, [])])
+pairs = re.findall(r"^(\w+) (Fund \d+)\n  on sheet \d+\n\1 was\n  (.+)", printed, re.M)
+assert [f"{a} -> {b}" for _, b, a in pairs] == passed_on
