@@ -93,8 +93,8 @@ pub fn Roster.after(self, names: [Text], renamings: [Renaming] = []) -> Roster {
     result.follows(self, renamings) and are_listed(names, result.parties)
   }
 
-  var parties = @renamed_parties(renamings)
-  var positions = positions_by_name(parties), newcomers = List<Text>()
+  var parties = @renamed_parties(renamings), newcomers = List<Text>()
+  var positions = if renamings.is_empty() { copy @positions } else { positions_by_name(parties) }
   for index, name in names {
     invariant every done in names[..index] { is_listed(done, names, parties) }
     invariant parties.size == @parties.size + newcomers.size and are_indexed(parties, positions)
