@@ -37,6 +37,14 @@ pub data Changes {
 // A draft's line that says that its party `new_name` is the previous draft's `old_name`.
 pub data Renaming { line_number: Int, old_name: Text, new_name: Text }
 
+pub spec fn give_distinct_names(renamings: [Renaming]) -> Bool {
+  every i in 0..renamings.size {
+    every j in 0..i {
+      unicode.name_key(renamings[i].new_name) != unicode.name_key(renamings[j].new_name)
+    }
+  }
+}
+
 pub data Deal {
   title: Text? = none,
   parties: List<Text> = [],
@@ -69,12 +77,15 @@ pub spec fn Deal.is_numbered_in_order(self) -> Bool {
 
 // The deal so far, and each party's position by its name, whatever its case.
 type Reader { is_oldest: Bool, deal: Deal = Deal {}, positions: Map<Text, Size> = Map() }
-  claim @deal.is_numbered_in_order()
+  claim @deal.is_numbered_in_order() and give_distinct_names(@deal.renamings)
+  claim every renaming in @deal.renamings { @positions.has(unicode.name_key(renaming.new_name)) }
 
 // Obligations are numbered from 1, in the order of their lines. Only the oldest draft may have
 // revision marks.
 pub fn parse(text: Str, is_oldest: Bool = true) -> Deal {
-  claim if succeeds { result.is_numbered_in_order() }
+  claim if succeeds {
+    result.is_numbered_in_order() and give_distinct_names(result.renamings)
+  }
 
   var reader = Reader { is_oldest }
   for line in source.lines(text) { reader.add_line(line) }

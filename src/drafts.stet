@@ -67,6 +67,7 @@ pub fn History.new(oldest: Deal, table: braille.Table) -> History {
 
 // Returns the history after one more draft, whose own numbers and revisions are ignored.
 pub fn History.after(self, draft: Deal) -> History {
+  proved require deals.give_distinct_names(draft.renamings)
   claim if succeeds {
     result.roster.follows(@roster, draft.renamings) and result.numbers_used >= @numbers_used
   }

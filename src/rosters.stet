@@ -33,11 +33,13 @@ pub type Roster {
   }
   claim are_indexed(@parties, @positions)
 
-// Renaming can leave several parties with one name, but only one of them is in the newest draft,
-// and that's the one that the name finds.
+// Renaming can leave several parties with one name. It finds the one that was listed most recently,
+// and no other of them is in the newest draft.
 spec fn are_indexed(parties: [Party], positions: Map<Text, Size>) -> Bool {
   (every at, party in parties {
     positions.get(unicode.name_key(party.name)) is some(found)
+      and found < parties.size
+      and parties[found].drafts_missed <= party.drafts_missed
       and (found == at or not party.is_in_newest())
   })
     and every id, at in positions {
@@ -67,13 +69,35 @@ pub spec fn renames(renaming: Renaming, earlier: Party) -> Bool {
   earlier.is_in_newest() and earlier.is_named(renaming.old_name)
 }
 
+// It has the new name, and remembers the earlier one unless only the case differs.
+pub spec fn Party.is_renamed(self, earlier: Party, new_name: Str) -> Bool {
+  @is_in_newest()
+    and @is_named(new_name)
+    and if earlier.is_named(new_name) { @was is none } else { @was == earlier.name }
+}
+
 // It has the name that a renaming gives it, or else the same one as before.
 spec fn Party.follows(self, earlier: Party, renamings: [Renaming]) -> Bool {
   @is_in_previous == earlier.is_in_newest()
-    and (@is_named(earlier.name) or any renaming in renamings { renames(renaming, earlier) })
+    and ((@is_named(earlier.name) and @was is none)
+      or any renaming in renamings { renames(renaming, earlier) })
     and every renaming in renamings {
-      if renames(renaming, earlier) { @is_in_newest() and @is_named(renaming.new_name) }
+      if renames(renaming, earlier) { @is_renamed(earlier, renaming.new_name) }
     }
+}
+
+// The next draft lists the party's name, and none of its renamings has that name on either side.
+pub spec fn Party.stays(self, names: [Text], renamings: [Renaming]) -> Bool {
+  @is_in_newest() and (any name in names { @is_named(name) }) and every renaming in renamings {
+    not @is_named(renaming.old_name) and not @is_named(renaming.new_name)
+  }
+}
+
+// Nobody joined the list under a name that was already on it.
+pub spec fn are_new(parties: [Party], first: Int) -> Bool {
+  every at, party in parties {
+    at < first or every other in 0..at { not parties[other].is_named(party.name) }
+  }
 }
 
 // Every earlier party is still in its position, with the same key in the same braille.
@@ -89,8 +113,22 @@ pub fn Roster.new(take table: braille.Table) -> Roster { Roster { table } }
 
 // Returns the roster after one more draft, which lists these parties, some of them by renamings.
 pub fn Roster.after(self, names: [Text], renamings: [Renaming] = []) -> Roster {
+  proved require deals.give_distinct_names(renamings)
   claim if succeeds {
     result.follows(self, renamings) and are_listed(names, result.parties)
+  }
+
+  claim if succeeds { are_new(result.parties, @parties.size) }
+  claim if succeeds {
+    every at, party in @parties {
+      if party.stays(names, renamings) { result.parties[at].is_in_newest() }
+    }
+  }
+
+  claim if succeeds {
+    every renaming in renamings {
+      any party in @parties { renames(renaming, party) }
+    }
   }
 
   var parties = @renamed_parties(renamings), newcomers = List<Text>()
@@ -99,6 +137,10 @@ pub fn Roster.after(self, names: [Text], renamings: [Renaming] = []) -> Roster {
     invariant every done in names[..index] { is_listed(done, names, parties) }
     invariant parties.size == @parties.size + newcomers.size and are_indexed(parties, positions)
     invariant every at, party in @parties { parties[at].follows(party, renamings) }
+    invariant are_new(parties, @parties.size)
+    invariant every at, party in @parties {
+      if party.stays(names, renamings) { positions.get(unicode.name_key(party.name)) == at }
+    }
 
     if positions.get(unicode.name_key(name)) is some(at) {
       parties[at] = Party { ..parties[at], name, drafts_missed: 0 }
@@ -113,16 +155,55 @@ pub fn Roster.after(self, names: [Text], renamings: [Renaming] = []) -> Roster {
   Roster { table: copy @table, parties, party_keys, positions }
 }
 
+spec fn are_distinct_in_newest(parties: [Party]) -> Bool {
+  every i, a in parties {
+    every j, b in parties {
+      i == j or not (a.is_in_newest() and b.is_in_newest() and a.is_named(b.name))
+    }
+  }
+}
+
+// A party that isn't renamed hasn't been listed yet.
+spec fn Party.starts_from(self, earlier: Party, renamings: [Renaming]) -> Bool {
+  @follows(earlier, renamings)
+    and if @is_in_newest() {
+      any renaming in renamings { renames(renaming, earlier) }
+    } else {
+      @drafts_missed == earlier.drafts_missed + 1
+    }
+}
+
 // Returns the parties as they stand once the next draft has listed just those that it renames. Old
 // names are looked up in the roster as it was, so two parties can swap names.
 fn Roster.renamed_parties(self, renamings: [Renaming]) -> List<Party> {
+  proved require deals.give_distinct_names(renamings)
+  claim if succeeds {
+    result.size == @parties.size and are_distinct_in_newest(result)
+  }
+
+  claim if succeeds {
+    every at, party in @parties { result[at].starts_from(party, renamings) }
+  }
+
+  claim if succeeds {
+    every renaming in renamings {
+      any party in @parties { renames(renaming, party) }
+    }
+  }
+
   var parties = @parties.map(party => Party {
     name: party.name,
     is_in_previous: party.is_in_newest(),
     drafts_missed: party.drafts_missed + 1,
   })
 
-  for Renaming { line_number, old_name, new_name } in renamings {
+  for index, Renaming { line_number, old_name, new_name } in renamings {
+    invariant parties.size == @parties.size and are_distinct_in_newest(parties)
+    invariant every n, party in @parties { parties[n].starts_from(party, renamings[..index]) }
+    invariant every done in renamings[..index] {
+      any party in @parties { renames(done, party) }
+    }
+
     at = @position_in_newest(old_name) else fail Mistake {
       line_number,
       message: "{old_name} isn't listed as a party in the draft just before",
@@ -142,8 +223,13 @@ fn Roster.renamed_parties(self, renamings: [Renaming]) -> List<Party> {
 
 // A name that several parties have goes to the one that was listed most recently.
 fn positions_by_name(parties: [Party]) -> Map<Text, Size> {
+  proved require are_distinct_in_newest(parties)
+  claim are_indexed(parties, result)
+
   var positions = Map<Text, Size>()
   for at, party in parties {
+    invariant are_indexed(parties[..at], positions)
+
     edit found = positions.get_or_insert(unicode.name_key(party.name), at)
     if party.drafts_missed < parties[found].drafts_missed { found = at }
   }
