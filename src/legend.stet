@@ -72,11 +72,46 @@ spec fn tells_of_obligation(
   }
 }
 
-spec fn tells_old_wording(key: [Entry], owed: Obligation) -> Bool {
-  wording = owed.was else return true
-  any entry in key {
-    entry is :item(head, detail) and head == "{owed.number} was" and detail == wording
-  }
+// Where an obligation's entry is, if each earlier one is followed by any entry for its old wording.
+spec fn obligation_place(deal: Deal, n: Int) -> Int {
+  require 0 <= n <= deal.obligations.size
+
+  n + deal.obligations[..n].count(owed => owed.was is not none)
+}
+
+// Each obligation is listed once, in order, and directly followed by any old wording. That leaves
+// no room for anything else.
+spec fn lists_obligations(listed: [Entry], deal: Deal, party_keys: [Key], sheets: [Sheet]) -> Bool {
+  listed.size == obligation_place(deal, deal.obligations.size)
+    and every n in 0..deal.obligations.size {
+      lists_obligation(listed, n, deal, party_keys, sheets)
+    }
+}
+
+spec fn lists_obligation(
+  listed: [Entry],
+  n: Size,
+  deal: Deal,
+  party_keys: [Key],
+  sheets: [Sheet],
+) -> Bool {
+  owed = deal.obligations.get(n) else return false
+  at = obligation_place(deal, n)
+  entry = listed.get(at) else return false
+  tells_of_obligation(entry, n, deal, party_keys, sheets)
+    and is_followed_by_was(listed, at, owed.label(), owed.was)
+}
+
+// The obligations are all that comes after their heading.
+spec fn ends_with_obligations(
+  key: [Entry],
+  deal: Deal,
+  party_keys: [Key],
+  sheets: [Sheet],
+) -> Bool {
+  start = key.size - obligation_place(deal, deal.obligations.size)
+  key.get(start - 1) == :heading("obligations")
+    and lists_obligations(key[start..], deal, party_keys, sheets)
 }
 
 pub spec fn tells_all(key: [Entry], deal: Deal, party_keys: [Key], sheets: [Sheet]) -> Bool {
@@ -84,10 +119,7 @@ pub spec fn tells_all(key: [Entry], deal: Deal, party_keys: [Key], sheets: [Shee
     and (every party in 0..deal.parties.size {
       any entry in key { tells_of_party(entry, party, deal, party_keys, sheets) }
     })
-    and (every n in 0..deal.obligations.size {
-      any entry in key { tells_of_obligation(entry, n, deal, party_keys, sheets) }
-    })
-    and every owed in deal.obligations { tells_old_wording(key, owed) }
+    and (deal.obligations.is_empty() or ends_with_obligations(key, deal, party_keys, sheets))
 }
 
 pub fn entries(deal: Deal, party_keys: [Key], sheets: [Sheet]) -> List<Entry> {
@@ -178,18 +210,13 @@ fn party_sheets(party_count: Size, sheets: [Sheet]) -> List<List<Int>> {
 }
 
 fn obligation_entries(deal: Deal, party_keys: [Key], sheets: [Sheet]) -> List<Entry> {
-  claim every n in 0..deal.obligations.size {
-    any entry in result { tells_of_obligation(entry, n, deal, party_keys, sheets) }
-  }
-
-  claim every owed in deal.obligations { tells_old_wording(result, owed) }
+  claim lists_obligations(result, deal, party_keys, sheets)
 
   positions = line_sheets(sheets)
   var found = List<Entry>()
   for n, owed in deal.obligations {
-    invariant every done in 0..n {
-      any entry in found { tells_of_obligation(entry, done, deal, party_keys, sheets) }
-    }
+    invariant found.size == obligation_place(deal, n)
+    invariant every done in 0..n { lists_obligation(found, done, deal, party_keys, sheets) }
 
     ends = "{party_keys[owed.from].print} to {party_keys[owed.to].print}"
     found.push(
