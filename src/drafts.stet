@@ -1,4 +1,5 @@
 // Follows a deal through its drafts, and works out what the newest one changed.
+import unicode
 import ./braille
 import ./deals { Changes, Deal, Obligation }
 import ./keys { Key }
@@ -34,6 +35,17 @@ spec fn accounts_for(now: Obligation, earlier: Obligation) -> Bool {
       :unchanged | :removed => now.text == earlier.text and now.was is none
       :changed => now.was == earlier.text and now.text != earlier.text
       :added => false
+    }
+}
+
+// A change of case alone leaves no old name.
+spec fn has_both_names(deal: Deal, party: Size, earlier: rosters.Party, new_name: Str) -> Bool {
+  name = deal.parties.get(party) else return false
+  unicode.name_key(name) == unicode.name_key(new_name)
+    and if earlier.is_named(new_name) {
+      deal.old_name(party) is none
+    } else {
+      deal.old_name(party) == earlier.name
     }
 }
 
@@ -74,6 +86,12 @@ pub fn History.after(self, draft: Deal) -> History {
 
   claim if succeeds {
     result.title == draft.title and rosters.are_listed(draft.parties, result.roster.parties)
+  }
+
+  claim if succeeds {
+    result.has_previous and every renaming in draft.renamings {
+      any earlier in @roster.parties { rosters.renames(renaming, earlier) }
+    }
   }
 
   // No difference goes untold.
@@ -220,6 +238,10 @@ fn History.shown(self) -> List<Size> {
 pub fn History.deal(self) -> Deal {
   claim result.title == @title
   claim result.parties == @shown().map(at => @roster.parties[at].name)
+  claim if @has_previous {
+    every place, at in @shown() { result.old_name(place) == @roster.parties[at].was }
+  }
+
   claim result.obligations.size == @obligations.size and every n, owed in result.obligations {
     is_moved(owed, @obligations[n])
       and @shown().get(owed.from) == @obligations[n].from
@@ -246,8 +268,13 @@ pub fn History.deal(self) -> Deal {
 }
 
 fn changes_among(parties: [rosters.Party], since: Text?) -> Changes {
+  claim every place, party in parties { result.old_names.get(place) == party.was }
+
   var changes = Changes { since }
   for place, party in parties {
+    invariant every done in 0..place { changes.old_names.get(done) == parties[done].was }
+    invariant every done, _ in changes.old_names { done < place }
+
     if not party.is_in_previous { changes.parties_added.push(place) }
     if not party.is_in_newest() { changes.parties_removed.push(place) }
     if party.was is some(name) { changes.old_names[place] = name }
@@ -262,4 +289,29 @@ pub fn History.party_keys(self) -> List<Key> {
   claim every place, at in @shown() { result[place] == @roster.party_keys[at] }
 
   @shown().map(at => @roster.party_keys[at])
+}
+
+// The party that a draft renames is drawn with its old key and both of its names. The legend's own
+// claim takes them from there to the key.
+pub proof fn renamed_party_has_both_names(history: History, draft: Deal, line: Size, at: Size) {
+  require deals.give_distinct_names(draft.renamings)
+  require line < draft.renamings.size, at < history.roster.parties.size
+  require rosters.renames(draft.renamings[line], history.roster.parties[at])
+
+  spec earlier = history.roster.parties[at]
+  spec new_name = draft.renamings[line].new_name
+  claim if history.after(draft) returns next {
+    next.shown().find(at) is some(place)
+      and next.party_keys()[place] == history.roster.party_keys[at]
+      and if next.deal() returns deal { has_both_names(deal, place, earlier, new_name) }
+  }
+
+  if history.after(draft) returns next {
+    prove next.roster.parties[at].is_renamed(earlier, new_name)
+    if next.shown().find(at) is some(place) and next.deal() returns deal {
+      prove next.shown()[place] == at
+      prove deal.parties[place] == next.roster.parties[at].name
+      prove deal.old_name(place) == next.roster.parties[at].was
+    }
+  }
 }

@@ -35,15 +35,15 @@ spec fn party_place(deal: Deal, party: Int) -> Int {
   party + range_list(0, party).count(earlier => deal.old_name(earlier) is not none)
 }
 
-// The party's entry is in its place, and any old name is in the next.
+// The party's entry is at this position, and any old name is in the next.
 spec fn lists_party(
   listed: [Entry],
+  at: Int,
   party: Size,
   deal: Deal,
   party_keys: [Key],
   sheets: [Sheet],
 ) -> Bool {
-  at = party_place(deal, party)
   (some(entry), some(key)) = (listed.get(at), party_keys.get(party)) else return false
   tells_of_party(entry, party, deal, party_keys, sheets)
     and is_followed_by_was(listed, at, key.print, deal.old_name(party))
@@ -117,7 +117,7 @@ spec fn ends_with_obligations(
 pub spec fn tells_all(key: [Entry], deal: Deal, party_keys: [Key], sheets: [Sheet]) -> Bool {
   (if deal.title is some(title) { key.first() == :item(title, "") } else { true })
     and (every party in 0..deal.parties.size {
-      any entry in key { tells_of_party(entry, party, deal, party_keys, sheets) }
+      any at in 0..key.size { lists_party(key, at, party, deal, party_keys, sheets) }
     })
     and (deal.obligations.is_empty() or ends_with_obligations(key, deal, party_keys, sheets))
 }
@@ -129,7 +129,12 @@ pub fn entries(deal: Deal, party_keys: [Key], sheets: [Sheet]) -> List<Entry> {
   if deal.title is some(title) { found.push(:item(title, "")) }
   if deal.changes is some(changes) { found.append(change_entries(changes, deal, party_keys)) }
   found.push(:heading("parties"))
+  spec start = found.size
   found.append(party_entries(deal, party_keys, sheets))
+  prove every party in 0..deal.parties.size {
+    lists_party(found, start + party_place(deal, party), party, deal, party_keys, sheets)
+  }
+
   if deal.obligations.is_empty() { return found }
 
   found.push(:heading("lines"))
@@ -166,7 +171,9 @@ fn listing(start: Str, items: [Text]) -> List<Entry> {
 
 fn party_entries(deal: Deal, party_keys: [Key], sheets: [Sheet]) -> List<Entry> {
   claim result.size == party_place(deal, deal.parties.size)
-  claim every party in 0..deal.parties.size { lists_party(result, party, deal, party_keys, sheets) }
+  claim every party in 0..deal.parties.size {
+    lists_party(result, party_place(deal, party), party, deal, party_keys, sheets)
+  }
 
   numbers = party_sheets(deal.parties.size, sheets)
   var found = List<Entry>()
