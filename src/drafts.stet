@@ -1,4 +1,6 @@
 // Follows a deal through its drafts, and works out what the newest one changed.
+part proofs/drafts
+
 import unicode
 import ./braille
 import ./deals { Changes, Deal, Obligation }
@@ -52,6 +54,10 @@ spec fn has_both_names(deal: Deal, party: Size, earlier: rosters.Party, new_name
 // How many of the obligations say this, other than those that were removed.
 spec fn times_owed(obligations: [Obligation], from: Size, to: Size, text: Text) -> Int {
   obligations.count(owed => owed.revision != :removed and says(owed, from, to, text))
+}
+
+spec fn times_unchanged(obligations: [Obligation], from: Size, to: Size, text: Text) -> Int {
+  obligations.count(owed => owed.revision == :unchanged and says(owed, from, to, text))
 }
 
 spec fn times_written(lines: [Obligation], from: Size, to: Size, text: Text) -> Int {
@@ -120,6 +126,17 @@ pub fn History.after(self, draft: Deal) -> History {
     }
   }
 
+  // What both drafts say is unchanged, as many times as both say it. Parties go by their positions,
+  // which a renaming keeps, so a change of name alone marks nothing.
+  claim if succeeds {
+    every from: Size, to: Size, text: Text {
+      times_unchanged(result.obligations, from, to, text) == min(
+        times_owed(@obligations, from, to, text),
+        times_written(on_roster(draft, result.roster), from, to, text),
+      )
+    }
+  }
+
   roster = @roster.after(draft.parties, draft.renamings)
   earlier = @obligations.filter(owed => owed.revision != :removed)
   var numbers_used = @numbers_used
@@ -177,6 +194,11 @@ fn compare(
     times_owed(result, from, to, text) == times_written(later, from, to, text)
   }
 
+  claim every from: Size, to: Size, text: Text {
+    times_unchanged(result, from, to, text)
+      == min(times_written(earlier, from, to, text), times_written(later, from, to, text))
+  }
+
   matches = matching.pair_up(earlier, later)
   var found = List<Obligation>(), unmatched: List<Obligation?> = later.map(owed => some(owed))
   for at, owed in earlier {
@@ -188,6 +210,13 @@ fn compare(
         == times_written(later, from, to, text)
     }
 
+    invariant every line, left in unmatched { (left is none) == matches[..at].has(line) }
+    invariant every n, now in found {
+      (now.revision == :unchanged) == matching.is_kept(n, matches, earlier, later)
+    }
+
+    invariant every now in found { spares_copies(now, matches, earlier, later) }
+
     successor = if matches[at] is some(line) { unmatched[line].take() } else { none }
     found.push(revised(owed, successor))
   }
@@ -198,9 +227,19 @@ fn compare(
         == times_written(later, from, to, text)
     }
 
+    invariant every now in found { spares_copies(now, matches, earlier, later) }
+
     owed = left else continue
     numbers_used += 1
     found.push(Obligation { ..owed, number: numbers_used, revision: :added, was: none })
+  }
+
+  prove marks_no_copy(found, earlier)
+  prove every from: Size, to: Size, text: Text {
+    times_unchanged(found, from, to, text)
+      == min(times_written(earlier, from, to, text), times_owed(found, from, to, text))
+  } by {
+    count_unchanged(found, earlier, found.size, from, to, text)
   }
 
   found
