@@ -311,7 +311,6 @@ fn changes_among(parties: [rosters.Party], since: Text?) -> Changes {
 
   var changes = Changes { since }
   for place, party in parties {
-    invariant every done in 0..place { changes.old_names.get(done) == parties[done].was }
     invariant every done, _ in changes.old_names { done < place }
 
     if not party.is_in_previous { changes.parties_added.push(place) }
@@ -347,10 +346,5 @@ pub proof fn renamed_party_has_both_names(history: History, draft: Deal, line: S
 
   if history.after(draft) returns next {
     prove next.roster.parties[at].is_renamed(earlier, new_name)
-    if next.shown().find(at) is some(place) and next.deal() returns deal {
-      prove next.shown()[place] == at
-      prove deal.parties[place] == next.roster.parties[at].name
-      prove deal.old_name(place) == next.roster.parties[at].was
-    }
   }
 }

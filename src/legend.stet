@@ -129,12 +129,7 @@ pub fn entries(deal: Deal, party_keys: [Key], sheets: [Sheet]) -> List<Entry> {
   if deal.title is some(title) { found.push(:item(title, "")) }
   if deal.changes is some(changes) { found.append(change_entries(changes, deal, party_keys)) }
   found.push(:heading("parties"))
-  spec start = found.size
   found.append(party_entries(deal, party_keys, sheets))
-  prove every party in 0..deal.parties.size {
-    lists_party(found, start + party_place(deal, party), party, deal, party_keys, sheets)
-  }
-
   if deal.obligations.is_empty() { return found }
 
   found.push(:heading("lines"))

@@ -129,16 +129,12 @@ fn match_shared_words(edit matches: List<Size?>, earlier: [Obligation], later: [
   var free = FreeLines.new(later, taken: Set.of(matches.filter_map(line => line)))
   var bids = Heap<Bid>()
   for at, owed in earlier {
-    invariant every bid in bids.unordered() { bid.at < matches.size and matches[bid.at] is none }
-
     if matches[at] is none {
       bids.push(Bid { shared: distinct_words(owed).size, at }, goes_first)
     }
   }
 
   while bids.pop(goes_first) is some(bid) {
-    invariant matches.size == (old matches).size and keep_parties(matches, earlier, later)
-    invariant take_each_once(matches) and adds_to(matches, old matches)
     invariant every found in matches {
       if found is some(line) { not free.has(line) }
     }

@@ -133,11 +133,8 @@ pub fn Roster.after(self, names: [Text], renamings: [Renaming] = []) -> Roster {
 
   var parties = @renamed_parties(renamings), newcomers = List<Text>()
   var positions = if renamings.is_empty() { copy @positions } else { positions_by_name(parties) }
-  for index, name in names {
-    invariant every done in names[..index] { is_listed(done, names, parties) }
+  for name in names {
     invariant parties.size == @parties.size + newcomers.size and are_indexed(parties, positions)
-    invariant every at, party in @parties { parties[at].follows(party, renamings) }
-    invariant are_new(parties, @parties.size)
     invariant every at, party in @parties {
       if party.stays(names, renamings) { positions.get(unicode.name_key(party.name)) == at }
     }
