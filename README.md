@@ -161,12 +161,19 @@ were read, and stop at each page's list of strokes, beads, arrowheads and braill
   three cells. No key has the same cells as another party's, or as the word `to` or `on`.
 - The key has the title. It has each party's key and name, and just the sheets that have its box. It
   has each obligation's number, parties, revision and text, and the number in its sheet's heading.
-- From one draft to the next, every party keeps its key, and no newcomer gets a key that any party
-  has had. An obligation that isn't marked added has the number and the parties of one in the draft
-  before, and an added one has a number above all that were used. No two have the same number.
+- The key ends with the obligations, each once and in order. Nothing else is among them but each `was`
+  entry, directly after its obligation.
+- From one draft to the next, every party keeps its key, even if it's renamed, and no newcomer gets a
+  key that any party has had. An obligation that isn't marked added has the number and the parties of
+  one in the draft before, and an added one has a number above all that were used. No two have the
+  same number.
+- If the newest draft renames a party, and changes more than the case, the entry with its new name is
+  directly followed by one with its name as the previous draft spelled it.
+- What both drafts say word for word, between the same parties, is marked unchanged as many times as
+  both say it. A renamed party counts as the same, so a change of name alone marks nothing.
 - Every obligation of the previous draft is there under its number: word for word, or marked changed
   or removed with its old wording in the key. Those that aren't marked removed are just the deal's.
-  Which obligations are taken for the same one is only tested.
+  Which is taken for a change of which, and how ties are broken, is only tested.
 - The key's pages come first, and have all of those characters other than spaces, once each and in
   order. Wrapping also keeps a text's words whole and apart, if each of them fits on a line. That an
   amount inside a longer word stays whole is only tested.
@@ -182,9 +189,11 @@ were read, and stop at each page's list of strokes, beads, arrowheads and braill
   paper, with every width of number up to 12 cells.
 - That the measuring is right, and that the limits are the 10, 3 and 12.5 mm given above. The code
   and the proofs share both.
-- That obligations match by the three steps above, that a key is its party's first free choice, and
-  which dropped parties are still drawn. Generated runs of drafts are compared with a slow model.
-  The key's list of changes, and taking the drafts in the order given, are tested by examples.
+- That obligations match by the three steps above, that a key is its party's first free choice, which
+  dropped parties are still drawn, and who returns under a name that several parties have had.
+  Generated runs of drafts, with and without renamings, are compared with a slow model. The key's list
+  of changes, the messages for a bad renaming, and taking the drafts in the order given, are tested by
+  examples.
 - Reading the files, and translating print to cells. The proofs only say that a page has the
   cells that the translator gives. So it's only tested that a key feels the same in a line of the key
   as in its box.
@@ -198,6 +207,6 @@ were read, and stop at each page's list of strokes, beads, arrowheads and braill
   new ones, and never a mixture. A folder with other files in it is left alone.
 - test/read_back.py measures and decodes the saved SVG from its shapes, and compares it with the deal.
   That covers every character of the English table, and terms such as `$3,600,000`, `$.01`, `6.5%`
-  and `§ 2.1(b)`. It reads a comparison of three drafts too.
+  and `§ 2.1(b)`. It reads a comparison of three drafts too, and one with renamed parties.
 
 No page has been tried on an embosser or by a braille reader yet.
