@@ -148,36 +148,46 @@ A4, 24 dots and then `$3,600,000` are cut after `$3,`. The space avoids that.
 ## How sure it is
 
 **Proved,** for every run that makes pages. The proofs start from the drafts and the table as they
-were read, and stop at each page's list of strokes, beads, arrowheads and braille cells.
-- On a sheet, separate things are at least 10 mm apart, so no two lines cross. On every page, braille
-  has 3 mm of clear paper around it, and nothing enters the 12.5 mm margin.
+were read, and stop at the shapes and braille cells that each page is to have. They don't show that
+the braille reads as the print does: translating it, and writing the SVG, are only tested.
+
+On the sheets:
+- Separate things are at least 10 mm apart, so no two lines cross. Here and in the key, braille has
+  3 mm of clear paper around it, and nothing enters the 12.5 mm margin.
 - A line goes straight out from the box of the party that owes, and points straight at the box of the
   party that is owed. Its other straight parts and its number keep 10 mm from each box. Two parts of
   one line are 10 mm apart unless they meet at a corner.
-- Every obligation is on exactly one sheet's page, with its own number, an arrowhead and its
-  revision's thickness of stroke or bead. It's only tested that the number is beside its line, and
-  that the line is an unbroken run of solid ink, dashes, zigzags or dots.
+- Every obligation is on exactly one sheet, with its own number, an arrowhead and its revision's
+  thickness of stroke or size of dot. It's only tested that the number is beside its line, and that
+  the line is an unbroken run of solid ink, dashes, zigzags or dots.
 - Every party of the deal has a box on some sheet. Each of a party's boxes has the same key of two or
   three cells. No key has the same cells as another party's, or as the word `to` or `on`.
-- The key has the title. It has each party's key and name, and just the sheets that have its box. It
-  has each obligation's number, parties, revision and text, and the number in its sheet's heading.
-- The key ends with the obligations, each once and in order. Nothing else is among them but each `was`
+
+In the key:
+- It has the title. It has each party's key and name, and lists exactly the sheets that have its box.
+  It has each obligation's number, parties, revision and text, and says which sheet it's on.
+- It ends with the obligations, each once and in order. Nothing else is among them but each `was`
   entry, directly after its obligation.
-- From one draft to the next, every party keeps its key, even if it's renamed, and no newcomer gets a
-  key that any party has had. An obligation that isn't marked added has the number and the parties of
-  one in the draft before, and an added one has a number above all that were used. No two have the
-  same number.
 - If the newest draft renames a party, and changes more than the case, the entry with its new name is
   directly followed by one with its name as the previous draft spelled it.
+- Its pages come before the sheets. Breaking it into lines and pages loses, repeats or reorders no
+  character other than spaces. That each line is then placed below the one before is neither proved
+  nor tested.
+- If every word of a name or a wording fits on a line, breaking it into lines cuts no word and joins
+  none. It's only tested that the spaces then reach the page, and where a longer word is cut.
+
+From one draft to the next:
+- Every party keeps its key, even if it's renamed. No newcomer gets a key that any party has had.
+- An obligation that isn't marked added has the number and the parties of one in the draft before. An
+  added one has a number above all that were used. No two have the same number.
 - What both drafts say word for word, between the same parties, is marked unchanged as many times as
-  both say it. A renamed party counts as the same, so a change of name alone marks nothing.
+  both say it. A renamed party counts as the same party, so a change of name alone marks no obligation.
 - Every obligation of the previous draft is there under its number: word for word, or marked changed
-  or removed with its old wording in the key. Those that aren't marked removed are just the deal's.
-  Which is taken for a change of which, and how ties are broken, is only tested.
-- The key's pages come first, and have all of those characters other than spaces, once each and in
-  order. Wrapping also keeps a text's words whole and apart, if each of them fits on a line. That an
-  amount inside a longer word stays whole is only tested.
-- A run only succeeds if it has added a file for each of those pages. What's in it is only tested.
+  or removed with its old wording in the key. Leave out the removed ones, and the rest are exactly the
+  newest draft's.
+- The list under "changes" is only tested. So is the guess at which old wording a new one replaces.
+
+A run only succeeds if it has saved a file for every page.
 
 **Checked on every run**
 - The search for a layout isn't proved. A sheet measures each box and line that it proposes, and a
@@ -194,10 +204,10 @@ were read, and stop at each page's list of strokes, beads, arrowheads and braill
   Generated runs of drafts, with and without renamings, are compared with a slow model. The key's list
   of changes, the messages for a bad renaming, and taking the drafts in the order given, are tested by
   examples.
-- Reading the files, and translating print to cells. The proofs only say that a page has the
-  cells that the translator gives. So it's only tested that a key feels the same in a line of the key
-  as in its box.
-- That a decimal point and a full stop don't pass for each other, wherever a line is cut.
+- Reading the files, and translating print to cells. That includes a party's key feeling the same in
+  the key as in its box.
+- That an amount inside a long word stays whole, and that a decimal point and a full stop don't pass
+  for each other, wherever a line is cut.
 - That a table is refused if a digit takes several cells, or if it would make something else feel
   like a number's digits.
 - The key's samples of the textures, and the key that's printed as plain text.
@@ -209,4 +219,5 @@ were read, and stop at each page's list of strokes, beads, arrowheads and braill
   That covers every character of the English table, and terms such as `$3,600,000`, `$.01`, `6.5%`
   and `§ 2.1(b)`. It reads a comparison of three drafts too, and one with renamed parties.
 
+[REVIEWS.md](REVIEWS.md) has cases that those tests miss, in which an amount or a reference misreads.
 No page has been tried on an embosser or by a braille reader yet.
