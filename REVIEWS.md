@@ -78,3 +78,77 @@ The first five are named in README.md or NOTES.md. Each was tried, and runs with
 The claims bear out README.md, except in one place. They keep the key's lines in order in each page's
 list, but don't say that each line is placed below the one before. No test checks that either, since
 test/read_back.py reads lines in the file's order. They did run downward on the 42 pages checked here.
+
+## 2027-01-09, at 1ad02e5
+
+A second review of the same code, which looked where the one above didn't: a table that grows between
+drafts, a folder's access rights, printing, and long wordings. It found three more bugs. The four above
+are still open. Each run that shows a bug exits with 0 and no warning.
+
+### Bugs, worst first
+
+**1. Adding the letter that the program asks for gives one party's key to another.**
+- Input: draft 1 is `party: Ørsted`, `party: Rasmussen Shipping` and
+  `owes: Ørsted -> Rasmussen Shipping: Pay $500.` The program says that examples/english.table lacks
+  `Ø`, so add `Ø 6-246`. Draft 2 adds `owes: Rasmussen Shipping -> Ørsted: Deliver to Helsingør.` The
+  program now says that the table lacks `ø`, so add `ø 246`, and run draft 2 `--after` draft 1.
+- Right: the keys stay as in draft 1's pages, where `rs` is Ørsted and `ra` is Rasmussen Shipping. That's
+  rule 8 in NOTES.md, which also says that a key "depends only on the name as it was first spelled, and
+  the parties that appeared before it". README.md asks for the same table each time, but draft 2 is
+  refused with that table, and no entry of it was changed or removed.
+- Got: `ør` is Ørsted and `rs` is Rasmussen Shipping, in the key and in the boxes, while "changes" says
+  only `added 2`. Obligation 1 was `rs to ra`, and is now `ør to rs unchanged`. So the key that she
+  knows as the payer's is now on the party that's paid.
+
+**2. A private folder is opened to its whole group.**
+- Input: an `--out` folder of mode 700, with an access control list that lets in one more user, as
+  `setfacl -m u:attorney:rx pages` sets. Its group has no rights. Run the program into it again.
+- Right: nobody new can read the pages, or the run is refused. README.md says to "keep private pages in
+  a private folder, which stays private".
+- Got: the list is gone, the folder has mode 750 and the pages 644. So everyone in the folder's group
+  may read the deal, and the attorney may not unless she's in it. This was read from the folder's mode
+  and attributes, and not tried as another user. A plain folder of mode 700 does stay private.
+
+**3. Other ways to write an amount are cut in a long word too.** These are like bugs 2 and 4 above, but
+have no commas between amounts and no `½`. They use examples/english.table and the default paper, with
+TEXT as above.
+- Right: each amount stays whole, "with its currency or percent sign", as NOTES.md says.
+- `Pay principal-plus-accrued-interest-at-3/4%.` ends a line with `3/`, and the next is `4%.`
+- `Pay 5-1/4%/6-1/4%/7-1/4%/8-3/4%.` ends a line with `8-`, and the next is `3/4%.`
+- `Pay HK$1,200,000/HK$1,300,000/HK$1,400,000.` ends a line with `HK`, and the next is `$1,400,000.`
+- `Pay $250m/$300m/$350m/$400m/$450m/$500m.` ends a line with `$450`, and the next starts with `m`.
+
+### For the owner to decide
+
+Each was tried, and gives no warning. All but the first and the last follow from README.md or NOTES.md.
+- **Printing from Chromium at 100% shrinks the braille.** With its default margins, a `--paper letter`
+  page printed to a letter PDF at 91%, so dots are 1.36 mm and the 10 mm gaps are 9.1 mm. On braille
+  paper it was 93%. With no margins, both were full size. The files' sizes are right, but README.md
+  says only "100%". I'd at least have it say to turn the margins off.
+- **Forgetting `--after` tells her that nothing changed.** mill-2.deal alone lists the lower price and
+  the new loan as `unchanged`, since that's the word for an `owes` line. Should they have no such word?
+- **A sheet can hide the one line that changed.** On A4, five obligations of Buyer to Seller, the last
+  of them changed, give a sheet 1 with four solid lines. Nothing on it says that there's a fifth. In
+  random deals, as few as three lines between two parties were split.
+- **A new order isn't a change.** Swap "Apply proceeds to fees." with "Then apply the rest to
+  principal.", and "changes" says `none`, and the key keeps the old order. In a list of who is paid
+  first, the order is the term.
+- **A line break in a pasted wording can drop the rest of it.** After `See https:` and a soft break,
+  `//x.example within 5 days` is a comment. After `Convey the`, `title: free of liens.` becomes the title.
+- **A no-break space doesn't hold an amount together.** On A4, `Pay the sum of about €1 250 000 at
+  closing.`, with those in the amount, ends a line with `€1`.
+- **Full-width digits read as letters.** With `５ 15` and `０ 245` in the table, as for 5 and 0, `$５００`
+  is ⠈⠎⠑⠚⠚, or `$ejj`. A table that gives them their number sign is refused.
+
+### What was tried
+- 6,000 random deals of up to 12 parties and 30 obligations, on every paper. All got pages, and no sheet
+  left more than one pair's lines unfinished.
+- 300 wordings of 60 words, made by running amounts, references and signs together. Every line's dots
+  read back as its print. With a letter sign of two cells, a word that's one cell too long and ends in
+  `4a` can come out as `4 a` on one line, which seems too rare to count.
+- Zero-width and control characters, and a soft hyphen: each is refused by its code.
+- Saving with too low a limit on file size, which kept the old pages and left nothing beside them. Also
+  folders of several modes, a name of 250 letters, and a full standard output.
+- 2,000 changed obligations of 150 words, 3,000 that share 80 words, 20,000 that are the same, and a table
+  of 20,000 characters. None took over 4 seconds.
+- Nothing was embossed or put on paper. What README.md calls proved wasn't checked again.
