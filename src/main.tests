@@ -792,3 +792,33 @@ test "a renaming in the oldest draft, or of the case, gives the pages of party:"
     expect pages_from([listed, recased]) == pages_from([listed, listed])
   })
 }
+
+test "a letter that's added to the table for a later draft moves no key" with scenarios {
+  first = "party: Ørsted\nparty: Rasmussen Shipping\nowes: Ørsted -> Rasmussen Shipping: Pay $500."
+  second = "{first}\nowes: Rasmussen Shipping -> Ørsted: Deliver to Helsingør."
+  parties = on_one_sheet(["rs Ørsted", "ra Rasmussen Shipping"])
+  with_tool(() => {
+    expect printed_for(first, "{english_text}\nØ 6-246").starts_with(parties)
+    write_file("table", "{english_text}\nØ 6-246\nø 246")
+    expect run_drafts([first, second]).stdout
+      == "changes\nadded 2\n\n{parties}solid means unchanged\nzigzag means added\n\nobligations\n"
+        + "1 rs to ra unchanged sheet 1\n  Pay $500.\n"
+        + "2 ra to rs added sheet 1\n  Deliver to Helsingør.\n{saved_two}"
+  })
+}
+
+test "a key drops accents and skips other letters, even those in the table" with scenarios {
+  deal = """
+    party: Ås Økonomi
+    party: Ø
+    party: Émile
+    owes: Ås Økonomi -> Ø: Pay $500.
+    owes: Émile -> Ø: Sign.
+    """
+  with_tool(() => {
+    expect printed_for(deal, "{english_text}\nø 246\nå 16")
+      == on_one_sheet(["ak Ås Økonomi", "aa Ø", "em Émile"])
+        + "solid means unchanged\n\nobligations\n1 ak to aa unchanged sheet 1\n  Pay $500.\n"
+        + "2 em to aa unchanged sheet 1\n  Sign.\n{saved_two}"
+  })
+}
