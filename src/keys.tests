@@ -35,3 +35,28 @@ test "the spare keys end at zzz" {
 test "adding a party changes no earlier key" (names: List<Text>, added: Text) {
   expect printed(names + [added])[..names.size] == printed(names)
 }
+
+// What a name is made of, and an entry for it that the English table doesn't have.
+table Addition  | text: Str | entry: Str {
+  own_cell      | "ø"       | "ø 246"
+  capital       | "Ø"       | "Ø 6-246"
+  shared_cell   | "α"       | "α 1"
+  like_a_word   | "τ"       | "τ 2345"
+  two_cells     | "ß"       | "ß 234-234"
+  accented      | "å"       | "å 16"
+  accent        | "\u{301}" | "\u{301} 45"
+  plain_capital | "A"       | "A 46-1"
+  fraction      | "½"       | "½ 3456-1-34-12"
+  plain         | "ro"      | ""
+  space         | " "       | ""
+}
+
+test "adding entries to the table changes no key" (
+  spellings: List<List<Addition>>,
+  additions: Set<Addition>,
+) {
+  names = spellings.map(spelling => spelling.map(piece => piece.text).join(""))
+  entries = additions.map(addition => addition.entry).join("\n")
+  larger = braille.Table.parse("{english_text}\n{entries}")
+  expect invent(names, larger) == invent(names, english())
+}
