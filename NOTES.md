@@ -17,7 +17,7 @@
 6. I'm never handed part of a set of pages, or a set with pages left from an older version.
 7. An amount that starts with a decimal point never feels like a whole number after a full stop.
 8. From draft to draft, a party keeps its key and an obligation keeps its number, on the sheets and in
-   the key, and neither ever passes to another.
+   the key, and neither ever passes to another. Adding entries to the table never changes a key.
 9. No difference goes untold. Every obligation of the previous draft is either there word for word, or
    marked changed or removed with its old wording in the key.
 10. With `renamed`, a change of name alone never shows an obligation as changed, added or removed.

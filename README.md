@@ -73,9 +73,14 @@ And it ends with:
 Only the deal is drawn, with what it dropped from the draft just before. The table needs only the
 characters that are shown. If nothing changed, the list of changes says `none`.
 
-**Give every earlier draft each time, in the same order and with the same table.** Nothing is stored
-between runs, so keys and numbers only carry over through those files. Only the oldest may have
-revision marks. Its `removed` lines use up their numbers, but count as gone.
+**Give every earlier draft each time, in the same order.** Nothing is stored between runs, so keys
+and numbers only carry over through those files. Only the oldest may have revision marks. Its
+`removed` lines use up their numbers, but count as gone.
+
+Entries may be added to the table between drafts, and no key changes. Keys use only a to z: a name's
+accents are dropped and its other letters are skipped, so Ørsted is `rs`. A name with no letters left
+takes the first free key from `aa`. **Older keys with other letters, such as `ør`, change this once,**
+and so can the keys of parties listed after them. If her pages have such a key, tell the reader.
 
 Parties match by name, whatever its case, unless they're renamed. A newcomer gets a key that no party
 has had, and one that returns has its old key. Each draft's obligations are compared with those of the
@@ -204,6 +209,7 @@ A run only succeeds if it has saved a file for every page.
   Generated runs of drafts, with and without renamings, are compared with a slow model. The key's list
   of changes, the messages for a bad renaming, and taking the drafts in the order given, are tested by
   examples.
+- That adding entries to the table changes no key, on generated names and tables.
 - Reading the files, and translating print to cells. That includes a party's key feeling the same in
   the key as in its box.
 - That an amount inside a long word stays whole, and that a decimal point and a full stop don't pass

@@ -137,7 +137,7 @@ fn Table.could_pass_for(self, character: Char, digit: Char) -> Bool {
 fn start_alike(a: [Cell], b: [Cell]) -> Bool { a.starts_with(b) or b.starts_with(a) }
 
 // Returns a character's cell, if the table gives it exactly one.
-pub fn Table.only_cell(self, character: Char) -> Cell? {
+fn Table.only_cell(self, character: Char) -> Cell? {
   [cell] = try @characters.get(character) else return none
   cell
 }

@@ -8,7 +8,7 @@ pub const longest = 3
 
 pub data Key { print: Text, cells: List<Cell> }
 
-// Keys are compared as the finger meets them, since a table may give two letters the same cell.
+// Keys are compared as the finger meets them.
 pub spec fn are_distinct(keys: [Key]) -> Bool {
   every i in 0..keys.size {
     every j in 0..i { keys[i].cells != keys[j].cells }
@@ -58,7 +58,7 @@ pub fn invent(names: [Text], table: braille.Table, given: [Key] = []) -> List<Ke
       every other in given { key.cells != other.cells }
     }
 
-    var ideas = ideas_for(name, table).reversed()
+    var ideas = ideas_for(name).reversed()
     loop {
       print = ideas.pop() else next_spare(edit spares_used)
       cells = table.translate(print)
@@ -74,18 +74,18 @@ pub fn invent(names: [Text], table: braille.Table, given: [Key] = []) -> List<Ke
 
 // Returns two-letter keys that recall the name, best first. Each is its first letter, and then
 // another word's initial, or else another of its letters, or else any letter.
-fn ideas_for(name: Str, table: braille.Table) -> List<Text> {
-  words = name.words().map(word => key_letters(word, table)).filter(word => not word.is_empty())
+fn ideas_for(name: Str) -> List<Text> {
+  words = name.words().map(word => key_letters(word)).filter(word => not word.is_empty())
   spelling = words.flat_map(word => word)
   first = spelling.first() else return []
   seconds = words[1..].map(word => word[0]) + spelling[1..] + letters.char_list()
   seconds.map(second => "{first}{second}")
 }
 
-// Returns the word's letters that take one cell, small and without their accents.
-fn key_letters(word: Str, table: braille.Table) -> List<Char> {
-  plain = unicode.nfd(unicode.lower(word))
-  plain.char_list().filter(c => unicode.is_letter(c) and table.only_cell(c) is not none)
+// Returns the word's letters, small and without their accents. Only a to z count, since every table
+// has those, and a key mustn't change when the table gains a letter.
+fn key_letters(word: Str) -> List<Char> {
+  unicode.nfd(unicode.lower(word)).char_list().filter(character => character is 'a'..='z')
 }
 
 // Counts through aa to zz, and then aaa to zzz.

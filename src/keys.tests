@@ -16,7 +16,7 @@ test "a name with no letters gets a spare key" { expect printed(["1", "2"]) == [
 
 test "letters that differ only in print don't make different keys" {
   table = braille.Table.parse("{english_text}\nα 1\nβ 12")
-  expect invent(["ab", "αβ"], table).map(key => key.print) == ["ab", "αa"]
+  expect invent(["ab", "αβ"], table).map(key => key.print) == ["ab", "aa"]
 }
 
 test "keys take a third letter once the pairs run out" {

@@ -29,7 +29,7 @@ test "a party shows its latest spelling, and keeps the key of its first" {
 
 test "a newcomer's key doesn't feel like an earlier one that's printed differently" {
   table = braille.Table.parse("{english_text}\nα 1\nβ 12")
-  expect after_all([["ab"], ["αβ"]], table).listed() == ["ab ab", "αa αβ"]
+  expect after_all([["ab"], ["αβ"]], table).listed() == ["ab ab", "aa αβ"]
 }
 
 test "a spare key isn't given twice" {
