@@ -8,11 +8,20 @@ import re
 import shutil
 import subprocess
 import sys
+import xml.etree.ElementTree as xml
 import zlib
 from pathlib import Path
 
 EXAMPLES = Path(__file__).parent / "../examples"
 POINT = 25.4 / 72
+SVG = "{http://www.w3.org/2000/svg}"
+PAPERS = {
+    "braille": (292.1, 279.4), "letter": (215.9, 279.4), "tabloid": (279.4, 431.8),
+    "a4": (210, 297), "a3": (297, 420),
+}
+
+# Chromium rounds a page's size to whole pixels, of 96 to the inch, so its far edge moves this much.
+HALF_A_PIXEL = 25.4 / 96 / 2
 
 CHROMIUM = shutil.which("chromium")
 if not CHROMIUM:
@@ -46,6 +55,7 @@ def bounds(points):
 def read_pdf(pdf):
     """Returns the size of the only sheet, and the bounds of each shape that's painted on it."""
     ((width, height),) = re.findall(rb"/MediaBox \[0 0 (\S+) (\S+)\]", pdf)
+    assert b"/Font" not in pdf, "the browser's header and footer would be raised too"
     width, height = float(width) * POINT, float(height) * POINT
     content = zlib.decompress(re.search(rb"stream\n(.*?)\nendstream", pdf, re.S)[1])
 
@@ -75,6 +85,28 @@ def read_pdf(pdf):
     return (width, height), shapes
 
 
-_, shapes = read_pdf(print_to_pdf(draw("letter")[0]))
-left, _, right, _ = shapes[0]
-assert round(right - left, 2) == 1.5, f"a dot is {right - left:.2f} mm across"
+def read_svg(page):
+    """Returns the bounds of each shape that the page asks for."""
+    shapes = []
+    for shape in xml.parse(page).iter():
+        if shape.tag == SVG + "circle":
+            x, y, radius = (float(shape.get(name)) for name in ("cx", "cy", "r"))
+            shapes.append((x - radius, y - radius, x + radius, y + radius))
+        elif points := shape.get("points"):
+            shapes.append(bounds(map(float, pair.split(",")) for pair in points.split()))
+    return shapes
+
+
+def agree(lengths, others):
+    return all(abs(a - b) <= HALF_A_PIXEL for a, b in zip(lengths, others, strict=True))
+
+
+for paper, size in PAPERS.items():
+    pages = draw(paper)
+    for page in pages[0], pages[-1]:
+        sheet, shapes = read_pdf(print_to_pdf(page))
+        left, _, right, _ = shapes[0]
+        assert round(right - left, 2) == 1.5, f"on {paper}, a dot is {right - left:.2f} mm across"
+        assert all(abs(a - b) < POINT for a, b in zip(sheet, size)), f"{paper} is printed on {sheet}"
+        for printed, drawn in zip(shapes, read_svg(page), strict=True):
+            assert agree(printed, drawn), f"on {paper}, {drawn} is printed at {printed}"
