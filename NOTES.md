@@ -6,7 +6,8 @@
   mistake. So both are drawn as two parties with two keys, and "changes" tells of both. See below.
 
 ## Rules that must always hold
-1. The braille is always full size, and has clear paper around it.
+1. The braille is always full size, and has clear paper around it. From Chromium at 100%, with its
+   default margins, a page prints at full size, unshifted, on one sheet of its own size.
 2. No line crosses another, and there's room for my fingertip between any two separate things.
    A line never comes back to itself, and only comes near its own boxes where it starts and ends.
 3. Each party has one key, which is the same on every sheet. It feels like no other party's, and

@@ -11,8 +11,9 @@ line moves to another sheet, and nothing is ever shrunk.
     tmp/main examples/harbor-mill.deal --braille examples/english.table --out pages
 
 This saves `key-1.svg` to `key-3.svg`, `sheet-1.svg` and `sheet-2.svg` in `pages`, and prints the key
-as plain text. **Print the pages at 100%, and never "fit to page".** All of the ink is meant to be
-raised. To proofread a page, open it in a browser and hover over the braille to see its print.
+as plain text. **Print the pages at 100%, and never "fit to page".** In Chromium, leave the margins at
+their default, since each page asks for its own paper size and no margins. All of the ink is meant to
+be raised. To proofread a page, open it in a browser and hover over the braille to see its print.
 
 - `--paper` is `braille` (11.5 by 11 inches, the default), `letter`, `tabloid`, `a4` or `a3`.
 - The `--out` folder is made if it's missing, though not the folders above it. Earlier pages in it
@@ -224,6 +225,8 @@ A run only succeeds if it has saved a file for every page.
 - test/read_back.py measures and decodes the saved SVG from its shapes, and compares it with the deal.
   That covers every character of the English table, and terms such as `$3,600,000`, `$.01`, `6.5%`
   and `§ 2.1(b)`. It reads a comparison of three drafts too, and one with renamed parties.
+- test/print.py prints to PDF from Chromium on each paper. Every shape lands within 0.14 mm of its
+  place, which is Chromium's own rounding, on one sheet. No other browser has been tried.
 
 [REVIEWS.md](REVIEWS.md) has cases that those tests miss, in which an amount or a reference misreads.
 No page has been tried on an embosser or by a braille reader yet.

@@ -68,6 +68,28 @@ test "no page of an earlier draft is left behind" with scenarios {
   })
 }
 
+test "pages that were saved with no style for printing are still replaced" with scenarios {
+  with_tool(() => {
+    expect run_command("small -b table -o pages").exit_code == 0
+    write_file(
+      "pages/sheet-2.svg",
+      """
+        <svg xmlns="http://www.w3.org/2000/svg" width="210mm" height="297mm" viewBox="0 0 210 297" stroke-linecap="round">
+        <title>sheet 2 of 2</title>
+        <g><title>sheet 2 of 2</title>
+        <g class="braille"><title>sheet 2 of 2</title>
+        <circle cx="13.25" cy="15.75" r="0.75"/>
+        </g>
+        </g>
+        </svg>
+
+        """,
+    )
+    expect run_command("small -b table -o pages").exit_code == 0
+    expect read_file("pages/sheet-2.svg") is none
+  })
+}
+
 test "a folder with other files in it is left alone" with scenarios {
   with_tool(() => {
     expect run_command("small -b table -o pages").exit_code == 0

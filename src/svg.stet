@@ -9,16 +9,20 @@ pub fn render(page: Page) -> Text {
   width = millimeters(page.paper.width)
   height = millimeters(page.paper.height)
   figures = page.figures.map(figure => group(figure))
-  picture: Html = """
+  contents: Html = "<title>{page.title}</title>\n{figures}"
+
+  // Without the style, a browser shrinks the page to fit inside margins of its own. An Html can't
+  // have a style in an svg, so this frame is plain text, and print has to stay in `contents`.
+  """
     <svg xmlns="http://www.w3.org/2000/svg" width="{width}mm" height="{height}mm" viewBox="0 0 {width} {height}" stroke-linecap="round">
-    <title>{page.title}</title>
-    {figures}</svg>
+    {contents.xml()}<style>@page \{ size: {width}mm {height}mm; margin: 0 }</style>
+    </svg>
 
     """
-  picture.xml()
 }
 
-// Returns true for a file that starts as `render` starts a page, with its heading in braille.
+// Returns true for a file that starts as `render` starts a page, with its heading in braille. That
+// has to include the pages that earlier versions saved.
 pub fn is_page(file: [u8]) -> Bool {
   [opening, _, _, heading, ..] = file.split('\n').list() else return false
   opening.starts_with("<svg xmlns=") and heading.starts_with(`<g class="braille"><title>`)

@@ -18,6 +18,7 @@ test "each mark is written in millimeters, and print is escaped" {
     <circle cx="40" cy="40" r="1.3"/>
     <polygon points="60,40 51,44 51,36"/>
     </g>
+    <style>@page \{ size: 215.9mm 279.4mm; margin: 0 }</style>
     </svg>
 
     """
