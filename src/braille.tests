@@ -1,4 +1,6 @@
-import ./samples { english, english_letters, english_text, lowered_digits, shown, unsigned }
+import ./samples {
+  english, english_letters, english_text, lowered_digits, shown, unsigned, with_fractions,
+}
 
 fn in_english(text: Str) -> Text { shown(english().translate(text)) }
 
@@ -46,6 +48,20 @@ test "a letter after a number isn't read as a digit" {
   expect in_english("4a") == "⠼⠙⠰⠁"
   expect in_english("4.a") == "⠼⠙⠲⠰⠁"
   expect in_english("4th") == "⠼⠙⠞⠓"
+}
+
+test "a letter after ½ or ² isn't read as a digit" {
+  table = with_fractions()
+  expect shown(table.translate("12½c")) == "⠼⠁⠃⠼⠁⠌⠃⠰⠉"
+  expect shown(table.translate("2½ha")) == "⠼⠃⠼⠁⠌⠃⠰⠓⠁"
+  expect shown(table.translate("m²a")) == "⠍⠔⠼⠃⠰⠁"
+}
+
+test "a digit after ½ or ² has a number sign of its own" {
+  table = with_fractions()
+  expect shown(table.translate("1½3")) == "⠼⠁⠼⠁⠌⠃⠼⠉"
+  expect shown(table.translate("m²,3")) == "⠍⠔⠼⠃⠂⠼⠉"
+  expect shown(table.translate("½.5")) == "⠼⠁⠌⠃⠼⠲⠑"
 }
 
 table Piece | text: Str {

@@ -13,6 +13,11 @@ pub const english_text: Str = embed "../examples/english.table"
 
 pub fn english() -> braille.Table { braille.Table.parse(english_text) }
 
+// English, with two signs that end in a number of their own.
+pub const fractions_text = "{english_text}\n½ 3456-1-34-12\n² 35-3456-12"
+
+pub fn with_fractions() -> braille.Table { braille.Table.parse(fractions_text) }
+
 // A table with no number sign, whose digits are in the lower part of the cell.
 pub const unsigned_text = "{english_letters()}\n{lowered_digits}\ncapital 6\n. 46\n- 36"
 
