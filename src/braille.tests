@@ -94,6 +94,34 @@ test "a word's braille doesn't depend on the words beside it" (
   expect in_english("{a} {b}") == "{in_english(a)} {in_english(b)}"
 }
 
+// Ways that a table might write a sign.
+table Spelling   | dots: Str            | is_still_a_number: Bool {
+  fraction       | "3456-1-34-12"       | true
+  with_slash     | "3456-1-456-34-12"   | true
+  raised         | "35-3456-12"         | true
+  after_a_letter | "134-35-3456-12"     | true
+  decimal        | "3456-256-15"        | true
+  with_point     | "3456-1-256"         | true
+  bracketed      | "5-126-3456-1-5-345" | false
+  german_percent | "3456-245-356"       | false
+  lettered       | "3456-1-56-1"        | false
+  ordinal        | "3456-12-1345-145"   | false
+  at_sign        | "4-1"                | false
+}
+
+test "what follows a sign is written as after a digit if it ends in a number, or else as after )" (
+  before: List<Piece>,
+  spelling: Spelling,
+  after: List<Piece>,
+) {
+  table = Table.parse("{english_text}\n¤ {spelling.dots}")
+  start = before.map(piece => piece.text).join("")
+  rest = after.filter(piece => piece is not :one).map(piece => piece.text).join("")
+  like = if spelling.is_still_a_number { "1" } else { ")" }
+  expect table.translate("{start}¤{rest}")
+    == table.translate("{start}¤") + table.translate("{like}{rest}")[2..]
+}
+
 test "a table may use braille patterns, list its own capitals and have no capital sign" {
   table = Table.parse(english_text.replace("capital 6", "ß ⠎⠎\nB 46-12"))
   expect shown(table.translate("ABß")) == "⠁⠨⠃⠎⠎"
