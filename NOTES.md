@@ -68,6 +68,8 @@
   of `No.5` or `...5` from the character before it either.
 - Only six-dot, uncontracted braille is written. A number runs on through commas and points, so
   `.25,.75` has one number sign.
+- A sign ends in a number of its own if its cells have the number sign, then no letter or letter sign,
+  and end in a digit, apart from commas and points. The German `% 3456-245-356` doesn't.
 - A capital that the table doesn't list is the capital sign and the small letter, or just the small
   letter if there's no such sign.
 - A table is refused if any two of a to z and 0 to 9 would feel the same, or if it has a number sign

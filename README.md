@@ -148,6 +148,10 @@ comes directly before it. The number sign then goes before the point, and isn't 
 `$.01` is ⠈⠎⠼⠲⠚⠁. The points of `No.5` and `...5` don't start a number, even where a long word is cut,
 and a point inside a number, as in `2.1`, gets no sign.
 
+After a sign that ends in a number of its own, such as `½ 3456-1-34-12` or `² 35-3456-12`, the letter
+sign goes just where it would after a digit, so `12½c` is ⠼⠁⠃⠼⠁⠌⠃⠰⠉. A digit after such a sign gets
+its own number sign.
+
 Put a space between a row of dots and an amount. Without one they're taken for one long amount, so on
 A4, 24 dots and then `$3,600,000` are cut after `$3,`. The space avoids that.
 

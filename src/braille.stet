@@ -167,18 +167,21 @@ pub spec fn Table.spells(self, text: Str, cells: [Cell]) -> Bool {
   @translate(text) returns _ and @translate(text) == cells
 }
 
+// Whether the reader is in a number, and if so, whether it's that of a sign such as ½.
+type Number = ended | in_digits | in_a_sign
+
 // Callers have to refuse text with missing characters first, so that none is ever skipped.
 pub fn Table.translate(self, text: Str) -> List<Cell> {
   characters = text.char_list()
-  var output = List<Cell>(), in_number = false
+  var output = List<Cell>(), number = Number.ended
   for at, character in characters {
     cells = @cells_of(character) else panic("the text was checked against the table")
     if character is '0'..='9' or point_at(characters, at) == :leading {
-      if not in_number { output.extend(@sign(:number)) }
-      in_number = true
+      if number is not :in_digits { output.extend(@sign(:number)) }
+      number = :in_digits
     } else if character is not ',' | '.' {
-      if in_number and @starts_like_a_digit(cells) { output.extend(@sign(:letter)) }
-      in_number = false
+      if number is not :ended and @is_a_digit(cells[0]) { output.extend(@sign(:letter)) }
+      number = if @ends_in_a_number(character) { :in_a_sign } else { :ended }
     }
 
     output.extend(cells)
@@ -209,6 +212,33 @@ pub fn Table.can_cut(self, characters: [Char], at: Int) -> Bool {
   point_at(characters, at) != :full_stop or not @signs.has(:number)
 }
 
-fn Table.starts_like_a_digit(self, cells: [Cell]) -> Bool {
-  digits.char_list().any(digit => @characters.get(digit) is some(own) and own[0] == cells[0])
+// Returns true for a sign such as ½ or ², whose own cells leave the reader in a number.
+pub fn Table.ends_in_a_number(self, character: Char) -> Bool {
+  number = @number_in(character) else return false
+  marks = ",.".char_list().filter_map(mark => @cells_of(mark)).flat_map(cells => cells)
+  last = number.last_where(cell => @is_a_digit(cell) or not marks.has(cell)) else return false
+  @is_a_digit(last)
+    and find_last(number, @sign(:letter)) is none
+    and number.all(cell => @is_a_digit(cell) or not @is_one_of(letters, cell))
+}
+
+// Returns the character's own cells after their last number sign, if they have one.
+fn Table.number_in(self, character: Char) -> List<Cell>? {
+  cells = try @characters.get(character)
+  sign = try @signs.get(:number)
+  copy cells[(try find_last(cells, sign)) + sign.size..]
+}
+
+fn find_last(cells: [Cell], wanted: [Cell]) -> Size? {
+  for at in reverse 0..cells.size {
+    if cells[at..].starts_with(wanted) { return at }
+  }
+
+  none
+}
+
+fn Table.is_a_digit(self, cell: Cell) -> Bool { @is_one_of(digits, cell) }
+
+fn Table.is_one_of(self, characters: Str, cell: Cell) -> Bool {
+  characters.char_list().any(character => @only_cell(character) == cell)
 }
