@@ -844,3 +844,26 @@ test "a key drops accents and skips other letters, even those in the table" with
         + "2 em to aa unchanged sheet 1\n  Sign.\n{saved_two}"
   })
 }
+
+const sections = """
+  party: Buyer
+  party: Seller
+  owes: Buyer -> Seller: See § 4a or § 4A
+  owes: Buyer -> Seller: See § 4.1
+  """
+
+test "a table with which § 4a or § 4A would feel like § 4.1 is refused" with scenarios {
+  capital_46 = english_text.replace("capital 6", "capital 46")
+  harm = "could feel like more of the number"
+  with_tool(() => {
+    write_file("deal", sections)
+    write_file("one", english_text.replace("letter 56", "letter 256"))
+    write_file("other", capital_46.replace(". 256", ". 46"))
+    expect run_command("deal -b one -o pages")
+      == refused(1, "one: with this letter sign, the a of 1a {harm}")
+    expect run_command("deal -b other -o pages")
+      == refused(1, "other: with this capital sign, the A of 1A {harm}")
+    expect read_file("pages/key-1.svg") is none
+    expect printed_for(sections, capital_46).ends_with("  See § 4.1\n{saved_two}")
+  })
+}
