@@ -1,5 +1,6 @@
 import ./samples {
-  english, english_letters, english_text, lowered_digits, shown, unsigned, with_fractions,
+  english, english_letters, english_text, fractions_text, lowered_digits, shown, unsigned,
+  with_fractions,
 }
 
 fn in_english(text: Str) -> Text { shown(english().translate(text)) }
@@ -273,5 +274,54 @@ test "with any table that's accepted, a letter after a number doesn't read as an
   four = table.translate("4")
   for after in letters.chars {
     expect not digit_cells.has(table.translate("4{after}")[four.size])
+  }
+}
+
+// The cells that numbers are written with, and some that they aren't.
+table NumberCell | dots: Str {
+  one            | "1"
+  comma          | "2"
+  point          | "256"
+  number_sign    | "3456"
+  fraction_line  | "34"
+  raised         | "35"
+  letter_sign    | "56"
+  dot_six        | "6"
+  like_x         | "1346"
+}
+
+table Name | text: Str {
+  capital  | "capital"
+  number   | "number"
+  letter   | "letter"
+  point    | "."
+  comma    | ","
+  accented | "é"
+}
+
+// Each change gives one entry of an English table other dots. Most such tables are accepted.
+test "with any table that's accepted, no letter after a number feels like more of it" (
+  changes: List<(Name, NumberCell, NumberCell?)>,
+) {
+  var lines = fractions_text.lines().map(line => "{line}")
+  for (name, first, second) in changes.first_items(3) {
+    lines.retain(line => not line.starts_with("{name.text} "))
+    lines.push("{name.text} {first.dots}{if second is some(cell) { "-{cell.dots}" } else { "" }}")
+  }
+
+  table = Table.parse(lines.join("\n")) catch _ { return }
+
+  // Every short number, in the ways that it can go on.
+  endings = texts_up_to(2, ".,").flat_map(marks => "12½²".char_list().map(last => "{marks}{last}"))
+  longer = (endings.flat_map(ending => ["1{ending}", "½{ending}"].map(text => text)) + ["½"]).map(
+    text => table.translate(text)
+  )
+
+  for number in ["1", "1.", "1,", "½", "½."] {
+    for word in texts_up_to(2, "abAxé1").filter(word => word.get(0) is not none | some('1')) {
+      felt = table.translate("{number}{word}")
+      known = table.translate(number).size
+      expect not longer.any(cells => cells.size > known and felt.starts_with(cells))
+    }
   }
 }
