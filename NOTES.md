@@ -25,6 +25,7 @@
 11. When the newest draft renames a party, the key has both its names.
 12. The key lists each obligation once, in order. Nothing else is among them but each `was` entry,
     directly after its obligation.
+13. No letter after a number feels like more of that number, even after a sign such as ½.
 
 ## Other rules
 - Braille has dots of 1.5 mm, 2.5 mm apart, in cells 6 mm apart and lines 10 mm apart.
@@ -77,6 +78,9 @@
 - A table is also refused if a character could be taken for a digit, as when 5% would read as 530, or
   for the comma or the point between two digits. A sign that spells out a number after a number sign
   of its own, as ½ does, is allowed.
+- A letter feels like more of a number if it, or the sign before it, could be taken for a digit, or for
+  what leads to one: a comma, a point, the number sign, or part of the table's own ½ or ². So `í 34` is
+  refused beside `½ 3456-1-34-12`, where `1íb` would be ½, whether or not the deal has either.
 - No other table is refused for signs that feel alike. The English one has the same cells for `?` and
   `“`, for `'` and `’`, and for `–` and `—`.
 - A heading, a number or a character that's too wide for the paper is refused. So is a character that

@@ -152,6 +152,9 @@ After a sign that ends in a number of its own, such as `½ 3456-1-34-12` or `² 
 sign goes just where it would after a digit, so `12½c` is ⠼⠁⠃⠼⠁⠌⠃⠰⠉. A digit after such a sign gets
 its own number sign.
 
+A table is refused if a letter after a number could feel like more of that number, as `4a` would feel
+like `4.1` with `letter 256`. The message names the sign at fault.
+
 Put a space between a row of dots and an amount. Without one they're taken for one long amount, so on
 A4, 24 dots and then `$3,600,000` are cut after `$3,`. The space avoids that.
 
@@ -220,7 +223,7 @@ A run only succeeds if it has saved a file for every page.
 - That an amount inside a long word stays whole, and that a decimal point and a full stop don't pass
   for each other, wherever a line is cut.
 - That a table is refused if a digit takes several cells, or if it would make something else feel
-  like a number's digits.
+  like a number's digits. Generated tables that are accepted let no letter feel like more of a number.
 - The key's samples of the textures, and the key that's printed as plain text.
 - Turning cells into dots, and shapes into SVG. The places for dots are proved to be at least 2.5 mm
   apart within a cell and 3.5 mm between cells, but not their size and position in the file.

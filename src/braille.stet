@@ -104,10 +104,16 @@ fn Table.check_alphabet(self) {
 fn Table.check_amounts(self) {
   listed = @characters.keys()
   capitals = listed.map(character => unicode.upper_char(character))
-  for character in listed + capitals.filter(capital => @cells_of(capital) is not none) {
-    for digit in digits.chars {
-      if character != digit and @could_pass_for(character, digit) { fail clash(character, digit) }
-    }
+  all = listed + capitals.filter(capital => @cells_of(capital) is not none)
+  for character in all {
+    if not unicode.is_letter(character) { @check_against_digits(character) }
+  }
+
+  links = @links_in_numbers()
+  for character in all {
+    if not unicode.is_letter(character) { continue }
+    @check_after_numbers(character, links)
+    @check_against_digits(character)
   }
 
   for character in listed {
@@ -116,6 +122,73 @@ fn Table.check_amounts(self) {
       if @translate("1{character}1") == @translate("1{mark}1") { fail clash(character, mark) }
     }
   }
+}
+
+fn Table.check_against_digits(self, character: Char) {
+  for digit in digits.chars {
+    if character != digit and @could_pass_for(character, digit) { fail clash(character, digit) }
+  }
+}
+
+fn Table.check_after_numbers(self, letter: Char, links: [List<Cell>]) {
+  first_digit = @translate("1")
+  for number in ["1", "1.", "1,"].filter(text => @missing_from(text).is_empty()) {
+    cells = @translate("{number}{letter}")
+    if not @could_go_on(cells[first_digit.size..], links) { continue }
+
+    cause = if cells.size > @translate(number).size + @translate("{letter}").size {
+      "with this letter sign, "
+    } else if not @characters.has(letter) {
+      "with this capital sign, "
+    } else {
+      ""
+    }
+
+    fail Mistake {
+      message: "{cause}the {letter} of {number}{letter} could feel like more of the number",
+    }
+  }
+}
+
+// Returns what can lead from one digit of a number to the next: a comma, a point, the number sign,
+// and whatever stands before a digit in a sign such as ½ or ².
+fn Table.links_in_numbers(self) -> List<List<Cell>> {
+  var links = Set.of(@marks())
+  if @signs.get(:number) is some(sign) { _ = links.add(sign) }
+  for character, cells in @characters {
+    if not is_numeral(character) or @number_in(character) is none { continue }
+    var link = List<Cell>()
+    for cell in cells {
+      if not @is_a_digit(cell) {
+        link.push(cell)
+      } else if not link.is_empty() {
+        _ = links.add(replace(edit link, []))
+      }
+    }
+  }
+
+  links.keys()
+}
+
+// Returns true if the cells are links and then a digit, or could be once more cells follow them.
+fn Table.could_go_on(self, cells: [Cell], links: [List<Cell>]) -> Bool {
+  var link_ends = Set.of([0])
+  for at, cell in cells {
+    if not link_ends.has(at) { continue }
+    if @is_a_digit(cell) or links.any(link => link.starts_with(cells[at..])) { return true }
+    for link in links {
+      if cells[at..].starts_with(link) { _ = link_ends.add(at + link.size) }
+    }
+  }
+
+  false
+}
+
+// Returns the cells of the comma and the point, which a number runs on through.
+fn Table.marks(self) -> List<List<Cell>> { [',', '.'].filter_map(mark => @cells_of(mark)) }
+
+pub fn is_numeral(character: Char) -> Bool {
+  unicode.category(character) is :decimal_number | :letter_number | :other_number
 }
 
 fn clash(one: Char, other: Char) -> Mistake {
@@ -215,7 +288,7 @@ pub fn Table.can_cut(self, characters: [Char], at: Int) -> Bool {
 // Returns true for a sign such as ½ or ², whose own cells leave the reader in a number.
 pub fn Table.ends_in_a_number(self, character: Char) -> Bool {
   number = @number_in(character) else return false
-  marks = ",.".char_list().filter_map(mark => @cells_of(mark)).flat_map(cells => cells)
+  marks = @marks().flat_map(cells => cells)
   last = number.last_where(cell => @is_a_digit(cell) or not marks.has(cell)) else return false
   @is_a_digit(last)
     and find_last(number, @sign(:letter)) is none

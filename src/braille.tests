@@ -183,7 +183,30 @@ test "a table with which 5% would feel like 530 is refused" {
 
 test "a table with which Class A would feel like Class 1 is refused" {
   expect refusal(english_text.replace("capital 6", "capital 3456"))
-    == "0: A and 1 would feel the same in a number"
+    == "0: with this capital sign, the A of 1A could feel like more of the number"
+}
+
+test "if a letter could feel like more of a number, the sign at fault is named" {
+  harm = "could feel like more of the number"
+  dots = each("256", "2", "1", "3456", "34", "256-2", "35-3456")
+  expect refusal(fractions_text.replace("letter 56", "letter {dots}"))
+    == "0: with this letter sign, the a of 1a {harm}"
+  expect refusal(english_text.replace(", 2\n", ", 256-56\n"))
+    == "0: with this letter sign, the a of 1.a {harm}"
+  expect refusal(english_text.replace(", 2\n", ", 6\n"))
+    == "0: with this capital sign, the A of 1A {harm}"
+  expect refusal(english_text.replace(". 256", ". 1346")) == "0: the x of 1x {harm}"
+  expect refusal("{english_text}\nÑ 256-1") == "0: the Ñ of 1Ñ {harm}"
+}
+
+test "a sign may share cells with a number, so long as no digit could follow them" {
+  expect refusal(fractions_text.replace("letter 56", "letter {each("256-56", "35", "36")}"))
+    == "accepted"
+  expect refusal(english_text.replace("letter 56", "letter 34")) == "accepted"  // It has no ½.
+  expect refusal("{english_text}\n² 56-35-3456-12\n㎡ 134-35-3456-12") == "accepted"
+
+  nemeth = "{english_letters()}\n{lowered_digits}\nnumber 3456\nletter 56\ncapital 6\n, 6\n. 46"
+  expect refusal(nemeth) == "accepted"
 }
 
 test "a table with which 2,500 would feel like 2.500 is refused" {
@@ -299,21 +322,24 @@ table Name | text: Str {
   accented | "é"
 }
 
-// Each change gives one entry of an English table other dots. Most such tables are accepted.
+// Each change gives one entry of an English table other dots.
 test "with any table that's accepted, no letter after a number feels like more of it" (
   changes: List<(Name, NumberCell, NumberCell?)>,
 ) {
-  var lines = fractions_text.lines().map(line => "{line}")
+  var lines = english_text.lines().map(line => "{line}"), number_sign = "3456"
   for (name, first, second) in changes.first_items(3) {
+    dots = if second is some(cell) { "{first.dots}-{cell.dots}" } else { "{first.dots}" }
     lines.retain(line => not line.starts_with("{name.text} "))
-    lines.push("{name.text} {first.dots}{if second is some(cell) { "-{cell.dots}" } else { "" }}")
+    lines.push("{name.text} {dots}")
+    if name is :number { number_sign = dots }
   }
 
-  table = Table.parse(lines.join("\n")) catch _ { return }
+  fractions = "½ {number_sign}-1-34-12\n² 35-{number_sign}-12"
+  table = Table.parse("{lines.join("\n")}\n{fractions}") catch _ { return }
 
   // Every short number, in the ways that it can go on.
   endings = texts_up_to(2, ".,").flat_map(marks => "12½²".char_list().map(last => "{marks}{last}"))
-  longer = (endings.flat_map(ending => ["1{ending}", "½{ending}"].map(text => text)) + ["½"]).map(
+  longer = (endings.map(ending => "1{ending}") + endings.map(ending => "½{ending}") + ["½"]).map(
     text => table.translate(text)
   )
 
