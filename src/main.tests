@@ -1,6 +1,6 @@
 // These tests run the real main on a simulated machine.
 import server/scenarios { CommandResult, check_all_or_nothing, read_file, run_command, write_file }
-import ./samples { english_text, unsigned_text }
+import ./samples { english_text, fractions_text, unsigned_text }
 
 const small = "party: Ann\nparty: Bob\nchanged: Ann -> Bob: Pay $5.\n"
 
@@ -865,5 +865,35 @@ test "a table with which § 4a or § 4A would feel like § 4.1 is refused" with 
       == refused(1, "other: with this capital sign, the A of 1A {harm}")
     expect read_file("pages/key-1.svg") is none
     expect printed_for(sections, capital_46).ends_with("  See § 4.1\n{saved_two}")
+  })
+}
+
+// The print of each line of braille on the key's pages.
+fn key_lines() -> List<Text> {
+  key = ["1", "2"].filter_map(number => read_file("pages/key-{number}.svg")).join("")
+  key.lines()
+    .filter_map(line => line.strip_prefix(`<g class="braille"><title>`))
+    .map(rest => { "{rest.trim_suffix("</title>")}" })
+}
+
+test "the amounts in a long word stay whole" with scenarios {
+  (paper, wording, amounts) = each(
+    ("braille", "Pay $250,000,$250,000,$250,000,$250,000,$250,000.", "$250,000"),
+    ("braille", "Pay principal-plus-accrued-interest-at-3/4%.", "3/4%"),
+    ("braille", "Pay HK$1,200,000/HK$1,300,000/HK$1,400,000.", "HK$1,300,000 HK$1,400,000"),
+    ("braille", "Pay $250m/$300m/$350m/$400m/$450m/$500m.", "$400m $450m $500m"),
+    ("braille", "Pay 5-1/4%/6-1/4%/7-1/4%/8-3/4%.", "7-1/4% 8-3/4%"),
+    ("a4", "Rates of 10.25%,11.25%,12.25%,13.25%.", "12.25% 13.25%"),
+    ("a4", "Pay principal-and-interest-at-12½%.", "12½%"),
+    ("a4", "........................$3,600,000", "$3,600,000"),
+    ("a4", "Pay 5-1/4%/6-1/4%/7-1/4%/8-3/4%.", "5-1/4% 6-1/4% 7-1/4% 8-3/4%"),
+  )
+  with_tool(() => {
+    write_file("deal", "{two_parties}owes: Buyer -> Seller: {wording}")
+    write_file("table", fractions_text)
+    expect run_command("deal -b table -o pages --paper {paper}").stdout.contains("  {wording}\n")
+    for amount in amounts.words() {
+      expect key_lines().sum(line => line.count(amount)) == wording.count(amount)
+    }
   })
 }
