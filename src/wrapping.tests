@@ -1,4 +1,4 @@
-import ./samples { english, shown, unsigned }
+import ./samples { english, shown, unsigned, with_fractions }
 
 test "lines are measured in cells, and not in characters" {
   expect wrap("pay ann now", english(), 8) == ["pay ann", "now"]
@@ -110,4 +110,76 @@ test "wherever the lines break, a decimal point and a full stop don't pass for e
   // A number runs on through a comma, so a decimal after one needs no sign of its own.
   expect felt.count("⠼⠲⠑") + felt.count("⠂⠲⠑") == leads.count(lead => lead.is_decimal)
   expect not felt.contains("⠼⠲⠛")
+}
+
+// `shape` has a byte for each character: d for a digit, f for a sign such as ½, a for a letter,
+// $ for a currency or percent sign, and otherwise the mark itself, or ? for any other.
+table Token | text: Str | shape: Str {
+  digit     | "5"       | "d"
+  hundreds  | "250"     | "ddd"
+  thousands | "1,200"   | "d,ddd"
+  tenths    | ".5"      | ".d"
+  quarters  | "3/4"     | "d/d"
+  half      | "½"       | "f"
+  squared   | "²"       | "f"
+  early     | "c"       | "a"
+  late      | "m"       | "a"
+  capitals  | "HK"      | "aa"
+  accented  | "é"       | "a"
+  dollar    | "$"       | "$"
+  euro      | "€"       | "$"
+  percent   | "%"       | "$"
+  comma     | ","       | ","
+  point     | "."       | "."
+  slash     | "/"       | "/"
+  hyphen    | "-"       | "-"
+  dash      | "—"       | "?"
+}
+
+// A slow model of the rule. It rewrites a word's shape so that an amount is a run of d, $ and a
+// with a d in it, and its parts are the runs of d and $. A full stop before a digit becomes !.
+fn by_the_rule(shape: Str) -> Text {
+  var marked = shape.replace("a.d", "a!d").replace("..d", ".!d").replace(".d", "$d")
+  marked = marked.replace("f", "d")
+  for (mark, meaning) in [(",", "$"), (".", "$"), ("/", "a"), ("-", "a")] {
+    while marked.contains("d{mark}d") { marked = marked.replace("d{mark}d", "d{meaning}d") }
+  }
+
+  marked
+}
+
+// Returns the run of these kinds of character that a cut is inside, or an empty one.
+fn run_around(marked: Str, cut: Int, kinds: Str) -> (Int, Int) {
+  var start = cut, end = cut
+  while start > 0 and kinds.bytes.has(marked[start - 1]) { start -= 1 }
+  while end < marked.size and kinds.bytes.has(marked[end]) { end += 1 }
+  if start < cut < end { (start, end) } else { (cut, cut) }
+}
+
+type TightWidth = Int where 5 <= it <= 30
+
+test "no cut is inside an amount that fits on a line, or inside a longer one's part that does" (
+  tokens: List<Token>,
+  width: TightWidth,
+) {
+  table = with_fractions()
+  word = tokens.map(token => token.text).join("")
+  marked = by_the_rule(tokens.map(token => token.shape).join(""))
+  size_of = word.char_list().map(character => character.utf8_size())
+  lines = wrap(word, table, width)
+  expect lines.join("") == word
+
+  var cut = 0
+  for line in lines {
+    expect marked[cut] != '!' or line == "."
+    (start, end) = run_around(marked, cut, "d$a")
+    if marked[start..end].has('d') {
+      for (from, to) in [(start, end), run_around(marked, cut, "d$")] {
+        divided = word[size_of[..from].sum()..size_of[..to].sum()]
+        expect divided.is_empty() or table.translate(divided).size > width
+      }
+    }
+
+    cut += line.char_count()
+  }
 }
