@@ -26,6 +26,7 @@
 12. The key lists each obligation once, in order. Nothing else is among them but each `was` entry,
     directly after its obligation.
 13. No letter after a number feels like more of that number, even after a sign such as ½.
+14. An amount that fits on a line is never cut. README.md says what an amount is.
 
 ## Other rules
 - Braille has dots of 1.5 mm, 2.5 mm apart, in cells 6 mm apart and lines 10 mm apart.
@@ -60,13 +61,15 @@
 - The layout is a search that stops early, so it may use more sheets than the fewest possible.
 - A party tends to keep its place from sheet to sheet, but moves if that makes lines shorter.
 - The key shows only the textures that the deal uses. Its own words are English, without punctuation.
-- A word that's longer than a line is cut with no hyphen. An amount in it stays whole, with its
-  currency or percent sign, unless the amount itself is longer than a line. Then it's cut with no
-  mark, and gets its number sign again, which goes before the point if the rest starts like `.25`.
-- A row of dots shouldn't count as part of an amount. For now it does, and the owner has chosen to
-  leave those cuts alone.
+- A word that's longer than a line is cut with no hyphen. A number that's cut gets its number sign
+  again, which goes before the point if the rest starts like `.25`.
+- In an amount, a sign such as ½ is any that Unicode calls a number, or that ends in a number of its
+  own. ‰ is a percent sign. A dash isn't a hyphen.
+- Commas and points stay with the digits, currency and percent signs that they touch, if all of those
+  fit on a line.
 - No cut parts a leading point from its digit. If the table has a number sign, none parts the point
-  of `No.5` or `...5` from the character before it either.
+  of `No.5` or `...5` from the character before it either, unless that would cut an amount that fits
+  on a line. Then the point has a line to itself.
 - Only six-dot, uncontracted braille is written. A number runs on through commas and points, so
   `.25,.75` has one number sign.
 - A sign ends in a number of its own if its cells have the number sign, then no letter or letter sign,

@@ -155,8 +155,18 @@ its own number sign.
 A table is refused if a letter after a number could feel like more of that number, as `4a` would feel
 like `4.1` with `letter 256`. The message names the sign at fault.
 
-Put a space between a row of dots and an amount. Without one they're taken for one long amount, so on
-A4, 24 dots and then `$3,600,000` are cut after `$3,`. The space avoids that.
+## Long words and amounts
+
+Only a word that's longer than a line is cut. A line holds 42 cells on braille paper, and 29 on A4.
+
+An amount is an unbroken run of digits, signs such as ½, letters, and currency and percent signs, with
+at least one digit or such sign. It includes a leading point, and a single comma, point, slash or
+hyphen between two digits or such signs, as in `8-3/4%`. **One that fits on a line is never cut.** A
+longer one is cut beside a letter, slash or hyphen, leaving whole each part between those that fits on
+a line.
+
+That rule is the limit. Anything else ends an amount, so a line can end at a space in `€1 250 000`, even
+a no-break one. And `1,000,2,000` is one amount, which is cut anywhere if it goes on for over a line.
 
 ## How sure it is
 
@@ -221,7 +231,7 @@ A run only succeeds if it has saved a file for every page.
 - Reading the files, and translating print to cells. That includes a party's key feeling the same in
   the key as in its box.
 - That an amount inside a long word stays whole, and that a decimal point and a full stop don't pass
-  for each other, wherever a line is cut.
+  for each other, wherever a line is cut. Generated words are judged by a slow model of the rule.
 - That a table is refused if a digit takes several cells, or if it would make something else feel
   like a number's digits. Generated tables that are accepted let no letter feel like more of a number.
 - The key's samples of the textures, and the key that's printed as plain text.

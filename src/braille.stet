@@ -249,7 +249,7 @@ pub fn Table.translate(self, text: Str) -> List<Cell> {
   var output = List<Cell>(), number = Number.ended
   for at, character in characters {
     cells = @cells_of(character) else panic("the text was checked against the table")
-    if character is '0'..='9' or point_at(characters, at) == :leading {
+    if character is '0'..='9' or is_leading_point(characters, at) {
       if number is not :in_digits { output.extend(@sign(:number)) }
       number = :in_digits
     } else if character is not ',' | '.' {
@@ -273,15 +273,19 @@ fn point_at(characters: [Char], at: Int) -> PointKind? {
   if before == '.' or ends_a_letter(before) { :full_stop } else { :leading }
 }
 
+pub fn is_leading_point(characters: [Char], at: Int) -> Bool {
+  point_at(characters, at) == :leading
+}
+
 // An accent that can't be composed with its letter is a character of its own.
-fn ends_a_letter(character: Char) -> Bool {
+pub fn ends_a_letter(character: Char) -> Bool {
   unicode.is_letter(character) or unicode.category(character) is :nonspacing_mark | :spacing_mark
 }
 
 // Returns false if a cut before this position would part a leading point from its digit, or leave a
 // full stop at the start of a line, where it would get the number sign.
 pub fn Table.can_cut(self, characters: [Char], at: Int) -> Bool {
-  if point_at(characters, at - 1) == :leading { return false }
+  if is_leading_point(characters, at - 1) { return false }
   point_at(characters, at) != :full_stop or not @signs.has(:number)
 }
 

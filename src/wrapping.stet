@@ -1,5 +1,5 @@
 // Breaks print into lines whose braille fits a width.
-import unicode
+import ./amounts { Bond }
 import ./braille
 import ./source { Mistake }
 
@@ -45,7 +45,7 @@ pub fn wrap(text: Str, table: braille.Table, max_cells: Int) -> List<Text> {
       invariant read_on(lines) == read_on(before) + read_on(word_pieces[..at])
       invariant every line in lines { fits(line, table, max_cells) }
 
-      add_piece(edit lines, piece, table, max_cells)
+      if at == 0 { add_piece(edit lines, piece, table, max_cells) } else { lines.push(piece) }
     }
   }
 
@@ -82,87 +82,91 @@ fn pieces(word: Str, table: braille.Table, max_cells: Int) -> List<Text> {
 
   if table.translate(word).size <= max_cells { return [word] }
 
-  word_parts = parts(word, table, max_cells)
-  var found = List<Text>()
-  for at, part in word_parts {
-    invariant all_unspaced(found) == all_unspaced(word_parts[..at])
+  // Firmer bonds are joined first, so an amount is whole before anything else shares its line.
+  var chunks = units(word, table, max_cells)
+  for bond in [Bond.in_part, :between_parts, :near, :loose] {
+    invariant in_chunks(chunks) == unspaced(word) and all_fit(chunks, table, max_cells)
 
-    attach(edit found, part, table, max_cells)
+    chunks = joined(chunks, bond, table, max_cells)
   }
 
+  found: List<Text> = chunks.map(chunk => chunk.text)
+  proof flat_map_same(found, piece => unspaced(piece), chunks, chunk => unspaced(chunk.text))
   found
 }
 
-// Returns a word's amounts, and each of its other units alone. Half of an amount would read as
-// another amount, so one is only divided if it's longer than a whole line.
-fn parts(word: Str, table: braille.Table, max_cells: Int) -> List<Text> {
-  claim if succeeds { all_unspaced(result) == unspaced(word) }
-  claim if succeeds {
-    every part in result { fits(part, table, max_cells) }
-  }
+// Some of a word that will be on one line, and what holds it to the chunk before it.
+data Chunk { bond: Bond, text: Text }
 
-  word_units = units(word, table)
-  var found = List<Text>(), in_amount = false
-  for at, unit in word_units {
-    invariant all_unspaced(found) == all_unspaced(word_units[..at])
+spec fn in_chunks(chunks: [Chunk]) -> List<u8> { chunks.flat_map(chunk => unspaced(chunk.text)) }
 
-    if table.translate(unit).size > max_cells {
-      fail Mistake { message: "the braille for {unit} is too wide for the paper" }
-    }
-
-    was_in_amount = replace(edit in_amount, unit.char_list().all(is_in_amounts))
-    if was_in_amount and in_amount {
-      attach(edit found, unit, table, max_cells)
-    } else {
-      found.push(unit)
-    }
-  }
-
-  found
+spec fn all_fit(chunks: [Chunk], table: braille.Table, max_cells: Int) -> Bool {
+  every chunk in chunks { fits(chunk.text, table, max_cells) }
 }
 
 // Returns what's never cut: each character, or a point and the neighbor that says what it means.
-fn units(word: Str, table: braille.Table) -> List<Text> {
-  claim all_unspaced(result) == unspaced(word)
+fn units(word: Str, table: braille.Table, max_cells: Int) -> List<Chunk> {
+  claim if succeeds {
+    in_chunks(result) == unspaced(word) and all_fit(result, table, max_cells)
+  }
 
-  characters = word.char_list()
-  var found = List<Text>(), at = 0
+  bonds = amounts.bonds(word.char_list(), table, max_cells)
+  var found = List<Chunk>(), at = 0
   for character in word.chars {
-    invariant all_unspaced(found) + unspaced(_rest) == unspaced(word)
+    invariant in_chunks(found) + unspaced(_rest) == unspaced(word)
 
-    if not table.can_cut(characters, at) and found.pop() is some(unit) {
-      found.push("{unit}{character}")
+    if bonds[at] is :fixed and found.pop() is some(unit) {
+      found.push(Chunk { bond: unit.bond, text: "{unit.text}{character}" })
     } else {
-      found.push("{character}")
+      found.push(Chunk { bond: bonds[at], text: "{character}" })
     }
 
     at += 1
   }
 
+  for index, unit in found {
+    invariant all_fit(found[..index], table, max_cells)
+
+    if table.translate(unit.text).size > max_cells {
+      fail Mistake { message: "the braille for {unit.text} is too wide for the paper" }
+    }
+  }
+
   found
 }
 
-// Adds to the last of the texts, with no space, or starts another if that one would be too long.
-fn attach(edit texts: List<Text>, more: Str, table: braille.Table, max_cells: Int) {
-  proved require fits(more, table, max_cells), every text in texts { fits(text, table, max_cells) }
-  claim every text in texts { fits(text, table, max_cells) }
-  claim all_unspaced(texts) == all_unspaced(old texts) + unspaced(more)
+// Joins each chunk that has this bond to the one before it, unless that would be too long.
+fn joined(chunks: [Chunk], bond: Bond, table: braille.Table, max_cells: Int) -> List<Chunk> {
+  proved require all_fit(chunks, table, max_cells)
+  claim in_chunks(result) == in_chunks(chunks) and all_fit(result, table, max_cells)
 
-  if texts.pop() is some(text) {
-    longer = "{text}{more}"
+  var found = List<Chunk>()
+  for at, chunk in chunks {
+    invariant in_chunks(found) == in_chunks(chunks[..at]) and all_fit(found, table, max_cells)
+
+    if chunk.bond == bond { attach(edit found, chunk, table, max_cells) } else { found.push(chunk) }
+  }
+
+  found
+}
+
+// Adds to the last of the chunks, with no space, or starts another if that one would be too long.
+fn attach(edit chunks: List<Chunk>, more: Chunk, table: braille.Table, max_cells: Int) {
+  proved require fits(more.text, table, max_cells), all_fit(chunks, table, max_cells)
+  claim all_fit(chunks, table, max_cells)
+  claim in_chunks(chunks) == in_chunks(old chunks) + unspaced(more.text)
+
+  if chunks.pop() is some(chunk) {
+    longer = "{chunk.text}{more.text}"
     if table.translate(longer).size <= max_cells {
-      texts.push(longer)
+      chunks.push(Chunk { bond: chunk.bond, text: longer })
       return
     }
 
-    texts.push(text)
+    chunks.push(chunk)
   }
 
-  texts.push(more)
-}
-
-fn is_in_amounts(character: Char) -> Bool {
-  character is '0'..='9' | ',' | '.' | '%' or unicode.category(character) is :currency_symbol
+  chunks.push(more)
 }
 
 proof fn words_have_all(text: [u8]) {

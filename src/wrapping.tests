@@ -1,4 +1,4 @@
-import ./samples { english, shown, unsigned, with_fractions }
+import ./samples { english, english_text, shown, unsigned, unsigned_text, with_fractions }
 
 test "lines are measured in cells, and not in characters" {
   expect wrap("pay ann now", english(), 8) == ["pay ann", "now"]
@@ -79,6 +79,30 @@ test "a long word is cut after the point of No.5, and before the point of .5" {
 
 test "with no number sign, a cut before a full stop changes no dots, and is still made" {
   expect wrap("Lot-No.5", unsigned(), 9) == ["Lot-No", ".5"]
+}
+
+test "an amount that's longer than a line is cut beside a letter, a slash or a hyphen" {
+  expect wrap("$1,200x3,400", english(), 10) == ["$1,200x", "3,400"]
+  expect wrap("1,200/3,400", english(), 10) == ["1,200/", "3,400"]
+  expect wrap("1,200-3,400", english(), 10) == ["1,200-", "3,400"]
+  expect wrap("HK$1,200,000", english(), 12) == ["HK", "$1,200,000"]
+}
+
+test "a full stop or a comma stays with an amount, if they fit on a line together" {
+  expect wrap("fee—$500.", english(), 11) == ["fee—", "$500."]
+  expect wrap("fee—$500.", english(), 6) == ["fee—", "$500", "."]
+}
+
+test "a full stop that doesn't fit after an amount's letter doesn't start a decimal either" {
+  expect wrap("1234m.5", english(), 7) == ["1234m.", "5"]
+  expect wrap("1234m.5", english(), 6) == ["1234m", ".", "5"]
+  expect wrap("1234m.5", english(), 5) == ["1234", "m.5"]
+}
+
+test "a sign is part of an amount if it's a number in print, or ends in one in braille" {
+  expect wrap("rate-2½", braille.Table.parse("{unsigned_text}\n½ 1456-34"), 7) == ["rate-", "2½"]
+  expect wrap("lot-20㎡", braille.Table.parse("{english_text}\n㎡ 134-35-3456-12"), 8)
+    == ["lot-", "20㎡"]
 }
 
 // What comes before a point that has a digit after it.
