@@ -27,8 +27,11 @@
     directly after its obligation.
 13. No letter after a number feels like more of that number, even after a sign such as ½.
 14. An amount that fits on a line is never cut. README.md says what an amount is.
+15. Saving never opens my folder to anyone new.
 
 ## Other rules
+- A folder is also left alone, with exit code 3, if it's another user's, or if the new one would have
+  another group and that would change who may use it.
 - Braille has dots of 1.5 mm, 2.5 mm apart, in cells 6 mm apart and lines 10 mm apart.
 - A sheet shows only the parties that its lines need. Only the key tells of lines on other sheets.
 - A heading is just "key 1 of 3" or "sheet 1 of 2", and doesn't name the deal.

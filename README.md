@@ -22,6 +22,11 @@ be raised. To proofread a page, open it in a browser and hover over the braille 
   that's put in it during a run is lost.
 - Replacing pages resets their permissions, and the folder's group-write and setgid bits. So keep
   private pages in a private folder, which stays private.
+- A folder with an access control list, even an inherited one, is left alone and the run fails, since
+  the list can't be kept. So is one that its group may use, if the folder above would give it a default
+  list. To share pages with one user, put the list on the folder above, as with
+  `setfacl -m u:attorney:rx deal` and `--out deal/pages`. Only Linux's POSIX lists are seen, so those
+  of a Mac or an NFSv4 share may be lost.
 - The exit code is 1 for a mistake in an input, 2 for a wrong option or a file that can't be read,
   and 3 if the pages couldn't be saved. Exit code 101 with a complaint about standard output comes
   after the pages are saved, so only the printed key is lost.
@@ -239,6 +244,8 @@ A run only succeeds if it has saved a file for every page.
   apart within a cell and 3.5 mm between cells, but not their size and position in the file.
 - The files sort in reading order. After a crash or a full disk, the folder has the old pages or the
   new ones, and never a mixture. A folder with other files in it is left alone.
+- test/access.py saves into real folders with many modes and lists, and nobody gains a right to one.
+  It works that out from the mode and the list, and doesn't try it as another user.
 - test/read_back.py measures and decodes the saved SVG from its shapes, and compares it with the deal.
   That covers every character of the English table, and terms such as `$3,600,000`, `$.01`, `6.5%`
   and `§ 2.1(b)`. It reads a comparison of three drafts too, and one with renamed parties.

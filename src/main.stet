@@ -1,5 +1,6 @@
 // deal-diagrams DEAL [--after FILE]... --braille TABLE --out FOLDER [--paper SIZE]
 import cli
+import file_details
 import file_trees
 import io
 import system
@@ -53,6 +54,11 @@ fn save(made: Booklet, folder: cli.File) {
     )
   }
 
+  risk = risk_to_access(folder.path()) catch e { fail Failure.write_failed(e.unquoted()) }
+  if risk is some(found) {
+    fail Failure.write_failed("{folder.text()} {found.reason}, so it wasn't replaced")
+  }
+
   options = system.TreeOptions {
     max_total_bytes: Size.largest(),
     mode: 0o666,
@@ -78,6 +84,33 @@ fn first_other_file(folder: Path) -> Text? {
   }
 
   none
+}
+
+table AccessRisk | reason: Str {
+  loses_list     | "has an access control list, which saving can't keep"
+  gains_list     | "would take on the access control list of the folder above it"
+}
+
+// Linux keeps a folder's own list, and the one that it passes on to what's made in it, under these.
+const own_list = "system.posix_acl_access"
+const passed_on_list = "system.posix_acl_default"
+
+// Returns why a new folder in this one's place might let in somebody new. The swap itself gives no
+// more than the old mode does, but it knows nothing of lists.
+fn risk_to_access(folder: Path) -> AccessRisk? {
+  details = try file_details.metadata(folder, follow: true)
+  opened = io.Folder.open_to_read(folder)
+  if has_list(opened, own_list) or has_list(opened, passed_on_list) { return :loses_list }
+
+  // A list gives nobody more than the group's part of the mode.
+  if (details.mode & 0o070) == 0 { return none }
+  above = io.Folder.open_to_read("{folder}/..")
+  if has_list(above, passed_on_list) { :gains_list } else { none }
+}
+
+fn has_list(folder: io.Folder, name: Str) -> Bool {
+  names = file_details.attributes(folder) catch io.Error { reason: :unsupported, .. } { [] }
+  names.any(attribute => attribute == name.bytes)
 }
 
 fn add_page(edit tree: file_trees.TreeWriter, leaf: Leaf) {

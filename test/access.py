@@ -104,7 +104,9 @@ for mode, given in itertools.product(MODES, [None, *itertools.product(PLACES, LI
         assert state() == before, case
     else:
         assert run.returncode == 0 and state()[2] != before[2], case
-        assert state()[0] == before[0] & ~0o020, case
+        # A list that's passed on limits the new folder's mode, in place of the umask.
+        limit = 0o750 if place == PLACES[0] and given[1] != LISTS[2] else 0o755
+        assert state()[0] & 0o7777 == before[0] & limit, case
 
 # A folder that isn't there yet takes what the one above passes on.
 shutil.rmtree(FOLDER)
