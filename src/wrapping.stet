@@ -115,15 +115,11 @@ fn units(word: Str, table: braille.Table, max_cells: Int) -> List<Chunk> {
   for character in word.chars {
     invariant in_chunks(found) + unspaced(_rest) == unspaced(word)
 
-    if bonds[at] is :fixed and found.pop() is some(unit) {
-      found.push(Chunk { bond: unit.bond, text: "{unit.text}{character}" })
-    } else {
-      found.push(Chunk { bond: bonds[at], text: "{character}" })
-    }
-
+    add_character(edit found, "{character}", bonds[at])
     at += 1
   }
 
+  prove in_chunks(found) == unspaced(word)
   for index, unit in found {
     invariant all_fit(found[..index], table, max_cells)
 
@@ -133,6 +129,16 @@ fn units(word: Str, table: braille.Table, max_cells: Int) -> List<Chunk> {
   }
 
   found
+}
+
+fn add_character(edit chunks: List<Chunk>, character: Str, bond: Bond) {
+  claim in_chunks(chunks) == in_chunks(old chunks) + unspaced(character)
+
+  if bond is :fixed and chunks.pop() is some(unit) {
+    chunks.push(Chunk { bond: unit.bond, text: "{unit.text}{character}" })
+  } else {
+    chunks.push(Chunk { bond, text: character })
+  }
 }
 
 // Joins each chunk that has this bond to the one before it, unless that would be too long.
