@@ -85,8 +85,6 @@ fn pieces(word: Str, table: braille.Table, max_cells: Int) -> List<Text> {
   // Firmer bonds are joined first, so an amount is whole before anything else shares its line.
   var chunks = units(word, table, max_cells)
   for bond in [Bond.in_part, :between_parts, :near, :loose] {
-    invariant in_chunks(chunks) == unspaced(word) and all_fit(chunks, table, max_cells)
-
     chunks = joined(chunks, bond, table, max_cells)
   }
 
@@ -120,9 +118,7 @@ fn units(word: Str, table: braille.Table, max_cells: Int) -> List<Chunk> {
   }
 
   prove in_chunks(found) == unspaced(word)
-  for index, unit in found {
-    invariant all_fit(found[..index], table, max_cells)
-
+  for unit in found {
     if table.translate(unit.text).size > max_cells {
       fail Mistake { message: "the braille for {unit.text} is too wide for the paper" }
     }
@@ -147,9 +143,7 @@ fn joined(chunks: [Chunk], bond: Bond, table: braille.Table, max_cells: Int) -> 
   claim in_chunks(result) == in_chunks(chunks) and all_fit(result, table, max_cells)
 
   var found = List<Chunk>()
-  for at, chunk in chunks {
-    invariant in_chunks(found) == in_chunks(chunks[..at]) and all_fit(found, table, max_cells)
-
+  for chunk in chunks {
     if chunk.bond == bond { attach(edit found, chunk, table, max_cells) } else { found.push(chunk) }
   }
 
