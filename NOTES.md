@@ -64,8 +64,8 @@
 - The layout is a search that stops early, so it may use more sheets than the fewest possible.
 - A party tends to keep its place from sheet to sheet, but moves if that makes lines shorter.
 - The key shows only the textures that the deal uses. Its own words are English, without punctuation.
-- A word that's longer than a line is cut with no hyphen. A number that's cut gets its number sign
-  again, which goes before the point if the rest starts like `.25`.
+- A word that's longer than a line starts on a new one, and is cut with no hyphen. A number that's cut
+  gets its number sign again, which goes before the point if the rest starts like `.25`.
 - In an amount, a sign such as ½ is any that Unicode calls a number, or that ends in a number of its
   own. ‰ is a percent sign. A dash isn't a hyphen.
 - Commas and points stay with the digits, currency and percent signs that they touch, if all of those

@@ -897,3 +897,42 @@ test "the amounts in a long word stay whole" with scenarios {
     }
   })
 }
+
+test "long words and fractions are printed as they were written" with scenarios {
+  (paper, page_count, wordings) = each(
+    (
+      "braille",
+      3,
+      """
+        Pay $250,000,$250,000,$250,000,$250,000,$250,000.
+        Pay principal-plus-accrued-interest-at-3/4%.
+        Pay HK$1,200,000/HK$1,300,000/HK$1,400,000.
+        Pay $250m/$300m/$350m/$400m/$450m/$500m.
+        """,
+    ),
+    (
+      "a4",
+      3,
+      """
+        Rates of 10.25%,11.25%,12.25%,13.25%.
+        Pay principal-and-interest-at-12½%.
+        ........................$3,600,000
+        Pay 5-1/4%/6-1/4%/7-1/4%/8-3/4%.
+        """,
+    ),
+    ("tabloid", 2, "Pay 12½c a share.\nConvey 2½ha, at 12½% a m²a."),
+  )
+  var deal = "{two_parties}", printed = on_one_sheet(["bu Buyer", "se Seller"])
+  printed.add("solid means unchanged\n\nobligations\n")
+  for at, wording in wordings.lines() {
+    deal.add("owes: Buyer -> Seller: {wording}\n")
+    printed.add("{at + 1} bu to se unchanged sheet 1\n  {wording}\n")
+  }
+
+  with_tool(() => {
+    write_file("deal", deal)
+    write_file("table", fractions_text)
+    expect run_command("deal -b table -o pages --paper {paper}")
+      == CommandResult { exit_code: 0, stdout: "{printed}\nSaved {page_count} pages in pages.\n" }
+  })
+}

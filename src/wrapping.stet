@@ -45,7 +45,12 @@ pub fn wrap(text: Str, table: braille.Table, max_cells: Int) -> List<Text> {
       invariant read_on(lines) == read_on(before) + read_on(word_pieces[..at])
       invariant every line in lines { fits(line, table, max_cells) }
 
-      if at == 0 { add_piece(edit lines, piece, table, max_cells) } else { lines.push(piece) }
+      // Each piece of a word that's cut starts a line.
+      if word_pieces.size == 1 {
+        add_piece(edit lines, piece, table, max_cells)
+      } else {
+        lines.push(piece)
+      }
     }
   }
 

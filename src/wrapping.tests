@@ -9,6 +9,10 @@ test "only a word that's longer than a line is cut" {
   expect wrap("no 1234567 ok", english(), 6) == ["no", "12345", "67 ok"]
 }
 
+test "a word that's cut starts a line, even if its first piece is short" {
+  expect wrap("a b—$1,000 c", english(), 10) == ["a", "b—", "$1,000 c"]
+}
+
 test "a character that's wider than a line is refused" {
   expect wrap("é", english(), 2) fails Mistake { .. }
 }
