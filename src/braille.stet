@@ -254,7 +254,9 @@ pub fn Table.translate(self, text: Str) -> List<Cell> {
       number = :in_digits
     } else if character is not ',' | '.' {
       if number is not :ended and @is_a_digit(cells[0]) { output.extend(@sign(:letter)) }
-      number = if @ends_in_a_number(character) { :in_a_sign } else { :ended }
+
+      // Most characters have one cell, and looking each of them up again would be slow.
+      number = if cells.size > 1 and @ends_in_a_number(character) { :in_a_sign } else { :ended }
     }
 
     output.extend(cells)
