@@ -1,9 +1,11 @@
 # Notes
 
 ## Open questions about the spec
-- Should a draft be refused if `renamed` takes the name of another party of the draft just before, or
-  if it still lists the old name with `party:`? Either may be a slip, but the ticket doesn't call it a
-  mistake. So both are drawn as two parties with two keys, and "changes" tells of both. See below.
+- Where should `4a.5` be cut if `4a` just fills a line? The amount has to stay whole, but the point is
+  meant to stay with the `a`. For now the point gets a line to itself, so `.5` isn't read as a decimal.
+- May a folder with no access control list be refused? It's meant to be saved as before, but a new
+  folder takes any default list of the one above, which can let in somebody new. For now it's refused
+  then, if its mode gives its group any right.
 
 ## Rules that must always hold
 1. The braille is always full size, and has clear paper around it. From Chromium at 100%, with its
@@ -30,8 +32,6 @@
 15. Saving never opens my folder to anyone new.
 
 ## Other rules
-- A folder is also left alone, with exit code 3, if it's another user's, or if the new one would have
-  another group and that would change who may use it.
 - Braille has dots of 1.5 mm, 2.5 mm apart, in cells 6 mm apart and lines 10 mm apart.
 - A sheet shows only the parties that its lines need. Only the key tells of lines on other sheets.
 - A heading is just "key 1 of 3" or "sheet 1 of 2", and doesn't name the deal.
@@ -44,7 +44,7 @@
 - A draft's renamings all happen at once, so two parties can swap names. Except in the oldest draft,
   two `renamed` lines with the same old name are refused, since both parties would have one key.
 - A renamed party gives up its old name. `party:` with that name, in the same draft or a later one, is
-  another party. Going back to the old name takes another `renamed` line.
+  allowed, and is another party. Going back to the old name takes another `renamed` line.
 - Renaming never merges two parties. If the draft just before had another party with the new name, and
   that one isn't renamed too, it's removed. The key then has the name twice, under two keys.
 - If several parties were last known by one name, `party:` means the one that was listed most recently,
@@ -92,3 +92,5 @@
 - A heading, a number or a character that's too wide for the paper is refused. So is a character that
   doesn't fit on a line with the point that has to stay beside it. The message names the deal, even
   if that character is shown from the draft before it.
+- The `--out` folder is left alone, with exit code 3, if it's another user's, or if the new one would
+  have another group and that would change who may use it.

@@ -86,7 +86,7 @@ and numbers only carry over through those files. Only the oldest may have revisi
 Entries may be added to the table between drafts, and no key changes. Keys use only a to z: a name's
 accents are dropped and its other letters are skipped, so Ørsted is `rs`. A name with no letters left
 takes the first free key from `aa`. **Older keys with other letters, such as `ør`, change this once,**
-and so can the keys of parties listed after them. If her pages have such a key, tell the reader.
+and so can the keys of parties listed after them. Tell the reader if her pages have such a key.
 
 Parties match by name, whatever its case, unless they're renamed. A newcomer gets a key that no party
 has had, and one that returns has its old key. Each draft's obligations are compared with those of the
@@ -136,7 +136,8 @@ change like any other. Only the newest draft's renamings are mentioned.
 
 It's a mistake if the draft just before doesn't list the old name, whatever its case, or if two lines
 rename the same party. In the oldest draft, or without `--after`, the line is the same as `party` with
-the new name. A renaming that only changes the case isn't mentioned.
+the new name. A renaming that only changes the case isn't mentioned. A draft may still list a renamed
+party's old name, or rename a party to another's name. Either way there are two parties, with two keys.
 
 ## The braille table
 
@@ -171,7 +172,8 @@ longer one is cut beside a letter, slash or hyphen, leaving whole each part betw
 a line.
 
 That rule is the limit. Anything else ends an amount, so a line can end at a space in `€1 250 000`, even
-a no-break one. And `1,000,2,000` is one amount, which is cut anywhere if it goes on for over a line.
+a no-break one. A list such as `1,000,2,000` is all one part, so if it's longer than a line, it may be
+cut anywhere.
 
 ## How sure it is
 
@@ -252,5 +254,5 @@ A run only succeeds if it has saved a file for every page.
 - test/print.py prints to PDF from Chromium on each paper. Every shape lands within 0.14 mm of its
   place, which is Chromium's own rounding, on one sheet. No other browser has been tried.
 
-[REVIEWS.md](REVIEWS.md) has cases that those tests miss, in which an amount or a reference misreads.
+[REVIEWS.md](REVIEWS.md) has points that are still for the owner to decide.
 No page has been tried on an embosser or by a braille reader yet.

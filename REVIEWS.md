@@ -1,5 +1,8 @@
 # Reviews
 
+The seven bugs below have been mended, and so has printing from Chromium. The owner has settled that a
+draft may list a renamed party's old name, or rename a party to another's. The other points are open.
+
 ## 2027-01-09, at 20b014f
 
 Four bugs, all in how an amount or a reference reads in the key's braille. None was found in renaming,
