@@ -109,6 +109,7 @@ fn Table.check_amounts(self) {
     if not unicode.is_letter(character) { @check_against_digits(character) }
   }
 
+  // Letters come second, or one would get the blame for a point that feels like a digit.
   links = @links_in_numbers()
   for character in all {
     if not unicode.is_letter(character) { continue }
