@@ -17,7 +17,7 @@ be raised. To proofread a page, open it in a browser and hover over the braille 
 
 - `--paper` is `braille` (11.5 by 11 inches, the default), `letter`, `tabloid`, `a4` or `a3`.
 - The `--out` folder is made if it's missing, though not the folders above it. Earlier pages in it
-  are replaced. If it holds anything else, even a drawing that's named like a page, it's left alone
+  are replaced, even if they were edited by hand. If it holds anything else, even a drawing that's named like a page, it's left alone
   and the run fails. It can't be a link or `.`. The whole folder is swapped for a new one, so a file
   that's put in it during a run is lost.
 - Replacing pages resets their permissions, and the folder's group-write and setgid bits. So keep
@@ -175,6 +175,20 @@ That rule is the limit. Anything else ends an amount, so a line can end at a spa
 a no-break one. A list such as `1,000,2,000` is all one part, so if it's longer than a line, it may be
 cut anywhere.
 
+## Limits
+
+The program gives no warning of any of these.
+- A new order of obligations isn't a change. If the order is itself a term, as in a list of who is paid
+  first, put it in the wording.
+- Without `--after`, every `owes` line reads `unchanged`, even in a draft that has changed.
+- Leaving out the oldest draft can give a party's key to another, and can renumber the obligations.
+- A soft line break ends a wording, and what follows may be taken for a comment or a title. Text that's
+  pasted from a word processor can have such breaks.
+- A table may give two currencies the same cells, so that `£500` feels like `$500`. The English table
+  has the same cells for `?` and `“`, for `'` and `’`, and for `–` and `—`.
+- Full-width digits, such as `５`, aren't read as digits. They get no number sign, and can feel like
+  letters.
+
 ## How sure it is
 
 **Proved,** for every run that makes pages. The proofs start from the drafts and the table as they
@@ -254,5 +268,4 @@ A run only succeeds if it has saved a file for every page.
 - test/print.py prints to PDF from Chromium on each paper. Every shape lands within 0.14 mm of its
   place, which is Chromium's own rounding, on one sheet. No other browser has been tried.
 
-[REVIEWS.md](REVIEWS.md) has points that are still for the owner to decide.
 No page has been tried on an embosser or by a braille reader yet.
