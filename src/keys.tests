@@ -14,9 +14,14 @@ test "a name whose key is taken gets the next best" {
 
 test "a name with no letters gets a spare key" { expect printed(["1", "2"]) == ["aa", "ab"] }
 
-test "letters that differ only in print don't make different keys" {
+test "a name with none of a to z gets a spare key, even if the table has its letters" {
   table = braille.Table.parse("{english_text}\nα 1\nβ 12")
   expect invent(["ab", "αβ"], table).map(key => key.print) == ["ab", "aa"]
+}
+
+test "a key that was given is taken by its cells, and not by its print" {
+  given = Key { print: "αβ", cells: english().translate("ab") }
+  expect invent(["ab"], english(), given: [given]).map(key => key.print) == ["aa"]
 }
 
 test "keys take a third letter once the pairs run out" {

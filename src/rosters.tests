@@ -27,7 +27,7 @@ test "a party shows its latest spelling, and keeps the key of its first" {
   expect roster.position_of("assen") == 0
 }
 
-test "a newcomer's key doesn't feel like an earlier one that's printed differently" {
+test "a newcomer with none of a to z gets a spare key, even if the table has its letters" {
   table = braille.Table.parse("{english_text}\nα 1\nβ 12")
   expect after_all([["ab"], ["αβ"]], table).listed() == ["ab ab", "aa αβ"]
 }

@@ -37,11 +37,15 @@ test "a party whose key would feel like to or on takes its next choice" with sce
       1 ol to tm added sheet 1
         Pay rent.
       """)
+  })
+}
 
-    danish = "party: Tønder\nparty: Buyer\nunchanged: Tønder -> Buyer: Ship the goods."
-    danish_parties = on_one_sheet(["tn Tønder", "bu Buyer"])
-    expect draw([danish], "{english_text}\nø 135") == saved(2, """
-      {danish_parties}
+test "a key skips a letter that's not a to z, even one with the cell of o" with scenarios {
+  deal = "party: Tønder\nparty: Buyer\nunchanged: Tønder -> Buyer: Ship the goods."
+  parties = on_one_sheet(["tn Tønder", "bu Buyer"])
+  with_tool(() => {
+    expect draw([deal], "{english_text}\nø 135") == saved(2, """
+      {parties}
       solid means unchanged
 
       obligations
