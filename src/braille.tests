@@ -1,14 +1,11 @@
 import ./samples {
   english, english_letters, english_text, fractions_text, lowered_digits, shown, unsigned,
-  with_fractions,
+  verdict_on, with_fractions,
 }
 
 fn in_english(text: Str) -> Text { shown(english().translate(text)) }
 
-fn refusal(text: Str) -> Text {
-  _ = Table.parse(text) catch mistake { return "{mistake.line_number else 0}: {mistake.message}" }
-  "accepted"
-}
+fn verdict(text: Str) -> Text { verdict_on(() => Table.parse(text)) }
 
 test "letters, capitals and signs of several cells" {
   expect in_english("Pay me") == "⠠⠏⠁⠽ ⠍⠑"
@@ -133,110 +130,118 @@ test "missing characters are listed once each" {
 }
 
 test "a bad entry is refused with its line" {
-  expect refusal("\na") == "2: expected a character and its dots, such as: b 12"
-  expect refusal("a {each("7", "0", "11", "1-", "1 2", "⣿", "\u{2800}", "⠁1")}")
+  expect verdict("\na") == "2: expected a character and its dots, such as: b 12"
+  expect verdict("a {each("7", "0", "11", "1-", "1 2", "⣿", "\u{2800}", "⠁1")}")
     == "1: expected dots from 1 to 6, such as 4-234, or six-dot braille"
-  expect refusal("ab 1") == "1: ab isn't one character, or capital, number or letter"
-  expect refusal("a 1\na 2") == "2: a is given twice"
-  expect refusal("number 1\nnumber 2") == "2: the number sign is given twice"
+  expect verdict("ab 1") == "1: ab isn't one character, or capital, number or letter"
+  expect verdict("a 1\na 2") == "2: a is given twice"
+  expect verdict("number 1\nnumber 2") == "2: the number sign is given twice"
 }
 
 test "a table that could confuse keys or numbers is refused" {
-  expect refusal(english_text.replace("\nq 12345", ""))
+  expect verdict(english_text.replace("\nq 12345", ""))
     == "0: a to z and 0 to 9 are needed, but it lacks q (U+0071)"
-  expect refusal(english_text.replace("q 12345", "q 1-2")) == "0: q has to be one cell"
-  expect refusal(english_text.replace("q 12345", "q 1")) == "0: a and q would feel the same"
-  expect refusal(english_text.replace("number 3456", "")) == "0: j and 0 would feel the same"
-  expect refusal(english_text.replace("letter 56", ""))
+  expect verdict(english_text.replace("q 12345", "q 1-2")) == "0: q has to be one cell"
+  expect verdict(english_text.replace("q 12345", "q 1")) == "0: a and q would feel the same"
+  expect verdict(english_text.replace("number 3456", "")) == "0: j and 0 would feel the same"
+  expect verdict(english_text.replace("letter 56", ""))
     == "0: a number sign needs a letter sign too, to tell 4a from 41"
 }
 
 test "each digit has to be one cell, though the number sign needn't be" {
   digit = each(0..10)
-  expect refusal(english_text.replace("\n{digit} ", "\n{digit} {each("3456", "6-6")}-"))
+  expect verdict(english_text.replace("\n{digit} ", "\n{digit} {each("3456", "6-6")}-"))
     == "0: the digit {digit} has to be one cell, so give any number sign in the number entry"
-  expect refusal(english_text.replace("number 3456", "number 3456-3456")) == "accepted"
+  expect verdict(english_text.replace("number 3456", "number 3456-3456")) == "accepted"
 }
 
 test "a table with which 6.5 would feel like 645 is refused" {
-  expect refusal(english_text.replace("4 145", "4 256"))
+  expect verdict(english_text.replace("4 145", "4 256"))
     == "0: . and 4 would feel the same in a number"
-  expect refusal(english_text.replace("1 1\n", "1 2\n"))
+  expect verdict(english_text.replace("1 1\n", "1 2\n"))
     == "0: , and 1 would feel the same in a number"
 
   // The letter sign sets any other character apart from the digits before it.
-  expect refusal(english_text.replace("2 12", "2 23")) == "accepted"
+  expect verdict(english_text.replace("2 12", "2 23")) == "accepted"
 }
 
 test "with no number sign, no other character may have a digit's cell" {
   own_digits = "1 16\n2 126\n3 146\n4 1456\n5 156\n6 1246\n7 12456\n8 1256\n9 246\n0 346"
   table = "{english_letters()}\n{own_digits}"
-  expect refusal("{table}\n$ 4") == "accepted"
-  expect refusal("{table}\n$ 1246\n{each("", "letter 56")}")
+  expect verdict("{table}\n$ 4") == "accepted"
+  expect verdict("{table}\n$ 1246\n{each("", "letter 56")}")
     == "0: $ and 6 would feel the same in a number"
 }
 
 test "a table with which 5% would feel like 530 is refused" {
-  expect refusal("{english_letters()}\n{lowered_digits}\n% 25-356")
+  expect verdict("{english_letters()}\n{lowered_digits}\n% 25-356")
     == "0: % and 3 would feel the same in a number"
 }
 
 test "a table with which Class A would feel like Class 1 is refused" {
-  expect refusal(english_text.replace("capital 6", "capital 3456"))
+  expect verdict(english_text.replace("capital 6", "capital 3456"))
     == "0: with this capital sign, the A of 1A could feel like more of the number"
 }
 
 test "if a letter could feel like more of a number, the sign at fault is named" {
   harm = "could feel like more of the number"
   dots = each("256", "2", "1", "3456", "34", "256-2", "35-3456")
-  expect refusal(fractions_text.replace("letter 56", "letter {dots}"))
+  expect verdict(fractions_text.replace("letter 56", "letter {dots}"))
     == "0: with this letter sign, the a of 1a {harm}"
-  expect refusal(english_text.replace(", 2\n", ", 256-56\n"))
+  expect verdict(english_text.replace(", 2\n", ", 256-56\n"))
     == "0: with this letter sign, the a of 1.a {harm}"
-  expect refusal(english_text.replace(", 2\n", ", 6\n"))
+  expect verdict(english_text.replace(", 2\n", ", 6\n"))
     == "0: with this capital sign, the A of 1A {harm}"
-  expect refusal(english_text.replace(". 256", ". 1346")) == "0: the x of 1x {harm}"
-  expect refusal("{english_text}\nÑ 256-1") == "0: the Ñ of 1Ñ {harm}"
+  expect verdict(english_text.replace(". 256", ". 1346")) == "0: the x of 1x {harm}"
+  expect verdict("{english_text}\nÑ 256-1") == "0: the Ñ of 1Ñ {harm}"
 }
 
 test "a sign may share cells with a number, so long as no digit could follow them" {
-  expect refusal(fractions_text.replace("letter 56", "letter {each("256-56", "35", "36")}"))
+  expect verdict(fractions_text.replace("letter 56", "letter {each("256-56", "35", "36")}"))
     == "accepted"
-  expect refusal(english_text.replace("letter 56", "letter 34")) == "accepted"  // It has no ½.
-  expect refusal("{english_text}\n² 56-35-3456-12\n㎡ 134-35-3456-12") == "accepted"
+  expect verdict(english_text.replace("letter 56", "letter 34")) == "accepted"  // It has no ½.
+  expect verdict("{english_text}\n² 56-35-3456-12\n㎡ 134-35-3456-12") == "accepted"
 
   nemeth = "{english_letters()}\n{lowered_digits}\nnumber 3456\nletter 56\ncapital 6\n, 6\n. 46"
-  expect refusal(nemeth) == "accepted"
+  expect verdict(nemeth) == "accepted"
 }
 
 test "a table with which 2,500 would feel like 2.500 is refused" {
-  expect refusal(english_text.replace(", 2\n", ", 256\n"))
+  expect verdict(english_text.replace(", 2\n", ", 256\n"))
     == "0: , and . would feel the same in a number"
 }
 
 test "signs that real codes write with a digit's cell or a point's are accepted" {
-  expect refusal("{english_text}\n½ 3456-1-34-12\n² 35-3456-12\n… 256-256-256") == "accepted"
-  expect refusal(english_text.replace("% 46-356", "% 3456-245-356")) == "accepted"  // German
-  expect refusal(english_text.replace("$ 4-234", "$ 256")) == "accepted"  // American, before UEB
-  expect refusal("{english_letters()}\n{lowered_digits}\n% 4-356") == "accepted"  // Nemeth
+  expect verdict("{english_text}\n½ 3456-1-34-12\n² 35-3456-12\n… 256-256-256") == "accepted"
+  expect verdict(english_text.replace("% 46-356", "% 3456-245-356")) == "accepted"  // German
+  expect verdict(english_text.replace("$ 4-234", "$ 256")) == "accepted"  // American, before UEB
+  expect verdict("{english_letters()}\n{lowered_digits}\n% 4-356") == "accepted"  // Nemeth
 }
 
-// With so few cells to choose from, signs often clash with each other or with a digit.
-table Clash   | dots: Str {
-  upper_one   | "1"
-  lowered_one | "2"
-  lowered_two | "23"
-  number_sign | "3456"
-  dot_six     | "6"
-  right_pair  | "56"
-  dot_four    | "4"
+// The cells that numbers are written with, and some that they aren't. With so few to choose from,
+// signs often clash with each other or with a digit.
+table Clash     | dots: Str {
+  one           | "1"
+  comma         | "2"  // Or 1, where the digits are lowered.
+  lowered_two   | "23"
+  point         | "256"
+  number_sign   | "3456"
+  fraction_line | "34"
+  raised        | "35"
+  letter_sign   | "56"
+  dot_four      | "4"
+  dot_six       | "6"
+  like_x        | "1346"
 }
 
 data Dots { first: Clash, second: Clash? }
 
+fn Dots.written(self) -> Text {
+  if @second is some(cell) { "{@first.dots}-{cell.dots}" } else { "{@first.dots}" }
+}
+
 fn entry(name: Str, given: Dots?) -> Text {
-  Dots { first, second } = given else return ""
-  if second is some(cell) { "{name} {first.dots}-{cell.dots}" } else { "{name} {first.dots}" }
+  if given is some(dots) { "{name} {dots.written()}" } else { "" }
 }
 
 fn digits_text(is_lowered: Bool) -> Text {
@@ -300,19 +305,6 @@ test "with any table that's accepted, a letter after a number doesn't read as an
   }
 }
 
-// The cells that numbers are written with, and some that they aren't.
-table NumberCell | dots: Str {
-  one            | "1"
-  comma          | "2"
-  point          | "256"
-  number_sign    | "3456"
-  fraction_line  | "34"
-  raised         | "35"
-  letter_sign    | "56"
-  dot_six        | "6"
-  like_x         | "1346"
-}
-
 table Name | text: Str {
   capital  | "capital"
   number   | "number"
@@ -324,14 +316,13 @@ table Name | text: Str {
 
 // Each change gives one entry of an English table other dots.
 test "with any table that's accepted, no letter after a number feels like more of it" (
-  changes: List<(Name, NumberCell, NumberCell?)>,
+  changes: List<(Name, Dots)>,
 ) {
   var lines = english_text.lines().map(line => "{line}"), number_sign = "3456"
-  for (name, first, second) in changes.first_items(3) {
-    dots = if second is some(cell) { "{first.dots}-{cell.dots}" } else { "{first.dots}" }
+  for (name, dots) in changes.first_items(3) {
     lines.retain(line => not line.starts_with("{name.text} "))
-    lines.push("{name.text} {dots}")
-    if name is :number { number_sign = dots }
+    lines.push(entry(name.text, dots))
+    if name is :number { number_sign = dots.written() }
   }
 
   fractions = "½ {number_sign}-1-34-12\n² 35-{number_sign}-12"

@@ -1,10 +1,6 @@
-fn refusal(text: Str, is_oldest: Bool = true) -> Text {
-  _ = parse(text, is_oldest) catch mistake {
-    return "{mistake.line_number else 0}: {mistake.message}"
-  }
+import ./samples { verdict_on }
 
-  "accepted"
-}
+fn verdict(text: Str, is_oldest: Bool = true) -> Text { verdict_on(() => parse(text, is_oldest)) }
 
 test "a deal is read, whatever the case and spacing of its names" {
   deal = parse("""
@@ -39,35 +35,35 @@ test "every obligation is kept in order, even a repeated one" (steps: List<(Revi
 test "owes means unchanged" {
   parties = "party: a\nparty: b\n"
   expect parse("{parties}Owes: a -> b: pay") == parse("{parties}unchanged: a -> b: pay")
-  expect refusal("{parties}owes: a -> b") == "3: expected owes: PARTY -> PARTY: what is owed"
+  expect verdict("{parties}owes: a -> b") == "3: expected owes: PARTY -> PARTY: what is owed"
 }
 
 test "a later draft has no revision marks" {
   parties = "party: a\nparty: b\n"
   mark = each(Revision.all).name
-  expect refusal("{parties}owes: a -> b: pay", is_oldest: false) == "accepted"
-  expect refusal("{parties}{mark}: a -> b: pay", is_oldest: false)
+  expect verdict("{parties}owes: a -> b: pay", is_oldest: false) == "accepted"
+  expect verdict("{parties}{mark}: a -> b: pay", is_oldest: false)
     == "3: only the oldest draft may have revision marks, so use owes: in place of {mark}:"
-  expect refusal("pays: a -> b: pay", is_oldest: false)
+  expect verdict("pays: a -> b: pay", is_oldest: false)
     == "1: expected title:, party:, renamed: or owes:"
 }
 
 test "a bad title or party is refused" {
-  expect refusal("") == "0: it lists no parties"
-  expect refusal(each("hello", "pays: a -> b: pay")) == "1: {line_starts(true)}"
-  expect refusal("title:") == "1: the title is blank"
-  expect refusal("title: a\ntitle: b") == "2: there's already a title"
-  expect refusal("party: ") == "1: the party has no name"
-  expect refusal(each("party: a:b", "party: a->b")) == "1: a party's name can't have : or -> in it"
-  expect refusal("party: Ann\n\nparty: ANN") == "3: ANN is listed twice"
+  expect verdict("") == "0: it lists no parties"
+  expect verdict(each("hello", "pays: a -> b: pay")) == "1: {line_starts(true)}"
+  expect verdict("title:") == "1: the title is blank"
+  expect verdict("title: a\ntitle: b") == "2: there's already a title"
+  expect verdict("party: ") == "1: the party has no name"
+  expect verdict(each("party: a:b", "party: a->b")) == "1: a party's name can't have : or -> in it"
+  expect verdict("party: Ann\n\nparty: ANN") == "3: ANN is listed twice"
 }
 
 test "a bad obligation is refused" {
   parties = "party: a\nparty: b\n"
-  expect refusal("{parties}added: {each("a -> b", "a -> b: ", "a b: pay", "-> b: pay")}")
+  expect verdict("{parties}added: {each("a -> b", "a -> b: ", "a b: pay", "-> b: pay")}")
     == "3: expected added: PARTY -> PARTY: what is owed"
-  expect refusal("{parties}added: a -> c: pay") == "3: c isn't listed as a party above this line"
-  expect refusal("{parties}added: a -> A: pay") == "3: a can't owe itself"
+  expect verdict("{parties}added: a -> c: pay") == "3: c isn't listed as a party above this line"
+  expect verdict("{parties}added: a -> A: pay") == "3: a can't owe itself"
 }
 
 test "a comment doesn't swallow the obligation on the line after it" {
@@ -89,16 +85,16 @@ test "a renamed party is listed by its new name" {
 
 test "both names of a renamed party follow the rules for names" {
   is_oldest = each(true, false)
-  expect refusal(each("renamed:", "renamed: a"), is_oldest)
+  expect verdict(each("renamed:", "renamed: a"), is_oldest)
     == "1: expected renamed: OLD NAME -> NEW NAME"
-  expect refusal(each("renamed: -> b", "renamed: a ->"), is_oldest) == "1: the party has no name"
-  expect refusal("renamed: {each("a:x -> b", "a -> b: x", "a -> b -> c")}", is_oldest)
+  expect verdict(each("renamed: -> b", "renamed: a ->"), is_oldest) == "1: the party has no name"
+  expect verdict("renamed: {each("a:x -> b", "a -> b: x", "a -> b -> c")}", is_oldest)
     == "1: a party's name can't have : or -> in it"
 }
 
 test "a new name is listed once, and obligations can't use the old one" {
-  expect refusal("{each("party: b", "renamed: a -> b")}\n{each("party: B", "renamed: c -> B")}")
+  expect verdict("{each("party: b", "renamed: a -> b")}\n{each("party: B", "renamed: c -> B")}")
     == "2: B is listed twice"
-  expect refusal("renamed: a -> b\nparty: c\nowes: a -> c: pay")
+  expect verdict("renamed: a -> b\nparty: c\nowes: a -> c: pay")
     == "3: a isn't listed as a party above this line"
 }

@@ -1,8 +1,13 @@
 import ./samples { english, english_text }
 
-fn after_all(drafts: [List<Text>], table: braille.Table = english()) -> Roster {
+// Each draft is its lines, with a semicolon after each but the last.
+fn after_drafts(drafts: [Str], table: braille.Table = english()) -> Roster {
   var roster = Roster.new(table)
-  for names in drafts { roster = roster.after(names) }
+  for lines in drafts {
+    draft = deals.parse(lines.replace(";", "\n"))
+    roster = roster.after(draft.parties, draft.renamings)
+  }
+
   roster
 }
 
@@ -11,34 +16,43 @@ fn Roster.listed(self) -> List<Text> {
 }
 
 test "a newcomer doesn't take the key of a party that's listed after it" {
-  expect after_all([["Buyer"], ["Bank Union", "Buyer"]]).listed() == ["bu Buyer", "ba Bank Union"]
+  expect after_drafts(["party: Buyer", "party: Bank Union; party: Buyer"]).listed()
+    == ["bu Buyer", "ba Bank Union"]
 }
 
 test "a party that left keeps its key from newcomers, and has it again when it returns" {
-  roster = after_all([["Dana Reyes", "Ann"], ["Ann"], ["Dave Ross"], ["Dana Reyes", "Dave Ross"]])
+  roster = after_drafts([
+    "party: Dana Reyes; party: Ann",
+    "party: Ann",
+    "party: Dave Ross",
+    "party: Dana Reyes; party: Dave Ross",
+  ])
   expect roster.listed() == ["dr Dana Reyes", "an Ann", "da Dave Ross"]
   expect roster.parties.map(party => (party.is_in_previous, party.is_in_newest()))
     == [(false, true), (false, false), (true, true)]
 }
 
 test "a party shows its latest spelling, and keeps the key of its first" {
-  roster = after_all([["Aßen"], ["Bob", "ASSEN"]])
+  roster = after_drafts(["party: Aßen", "party: Bob; party: ASSEN"])
   expect roster.listed() == ["ae ASSEN", "bo Bob"]
   expect roster.position_of("assen") == 0
 }
 
 test "a newcomer with none of a to z gets a spare key, even if the table has its letters" {
   table = braille.Table.parse("{english_text}\nα 1\nβ 12")
-  expect after_all([["ab"], ["αβ"]], table).listed() == ["ab ab", "aa αβ"]
+  expect after_drafts(["party: ab", "party: αβ"], table).listed() == ["ab ab", "aa αβ"]
 }
 
 test "a spare key isn't given twice" {
-  expect after_all([["1", "2"], ["3"]]).listed() == ["aa 1", "ab 2", "ac 3"]
+  expect after_drafts(["party: 1; party: 2", "party: 3"]).listed() == ["aa 1", "ab 2", "ac 3"]
 }
 
 test "the keys are those of one deal that lists everyone as they appeared" (
   drafts: List<List<Text>>,
 ) {
+  var roster = Roster.new(english())
+  for names in drafts { roster = roster.after(names) }
+
   var everyone = List<Text>()
   for name in drafts.flat_map(names => names) {
     if everyone.all(other => unicode.name_key(other) != unicode.name_key(name)) {
@@ -46,18 +60,7 @@ test "the keys are those of one deal that lists everyone as they appeared" (
     }
   }
 
-  expect after_all(drafts).party_keys == keys.invent(everyone, english())
-}
-
-// Each draft is its lines, with a semicolon after each but the last.
-fn after_drafts(drafts: [Str]) -> Roster {
-  var roster = Roster.new(english())
-  for lines in drafts {
-    draft = deals.parse(lines.replace(";", "\n"))
-    roster = roster.after(draft.parties, draft.renamings)
-  }
-
-  roster
+  expect roster.party_keys == keys.invent(everyone, english())
 }
 
 fn Roster.newest(self) -> List<Text> {

@@ -8,6 +8,7 @@ import ./geometry { Point }
 import ./layout
 import ./legend { Entry }
 import ./pages { Paper }
+import ./source { Mistake }
 
 pub const english_text: Str = embed "../examples/english.table"
 
@@ -32,6 +33,12 @@ pub const lowered_digits = "1 2\n2 23\n3 25\n4 256\n5 26\n6 235\n7 2356\n8 236\n
 // Shows cells as Unicode's braille patterns, and a blank cell as a space.
 pub fn shown(cells: [braille.Cell]) -> Text {
   cells.map(cell => "{Char.of(0x2800 + u32(cell)) else '?'}").join("").replace("\u{2800}", " ")
+}
+
+// Returns "accepted", or else the mistake's line, which is 0 for the whole file, and its message.
+pub fn verdict_on<T>(parse: fn() -> T fails Mistake) -> Text {
+  _ = parse() catch mistake { return "{mistake.line_number else 0}: {mistake.message}" }
+  "accepted"
 }
 
 pub fn course_through(corners: [(Int, Int)]) -> Course {
