@@ -89,3 +89,12 @@ test "fractions are printed as they were written" with scenarios {
     expect draw([deal], fractions_text, :tabloid) == saved(2, key)
   })
 }
+
+test "the point of 4a.5 gets its own line when the amount before it just fills one" with scenarios {
+  amount = "123456789123456789123456789m"
+  with_tool(() => {
+    expect draw(["title: {amount}.5\nparty: Ann\n"], paper: :a4)
+      == saved(2, "{amount}.5\n\nparties\nan Ann\n  on sheet 1")
+    expect key_lines().first_items(4) == ["key 1 of 1", amount, ".", "5"]
+  })
+}

@@ -174,6 +174,71 @@ test "a party can be renamed again" with scenarios {
   })
 }
 
+test "two parties can swap names" with scenarios {
+  first = "party: Ann\nparty: Bob\nowes: Ann -> Bob: Pay $5.\n"
+  second = "renamed: Ann -> Bob\nrenamed: Bob -> Ann\nowes: Bob -> Ann: Pay $5.\n"
+  with_tool(() => {
+    expect draw([first, second], paper: :tabloid) == saved(2, """
+      changes
+      parties renamed an bo
+
+      parties
+      an Bob
+        on sheet 1
+      an was
+        Ann
+      bo Ann
+        on sheet 1
+      bo was
+        Bob
+
+      lines
+      an arrow points to the party that is owed
+      solid means unchanged
+
+      obligations
+      1 an to bo unchanged sheet 1
+        Pay $5.
+      """)
+  })
+}
+
+test "an old name that's still listed is another party" with scenarios {
+  pay = "owes: Newco -> Seller: Pay $5.\n"
+  first = "party: Newco\nparty: Seller\n{pay}"
+  second = "party: Newco\nrenamed: Newco -> Falcon\nparty: Seller\n{pay}"
+  with_tool(() => {
+    expect draw([first, second], paper: :tabloid) == saved(2, """
+      changes
+      added 2
+      removed 1
+      parties added nw
+      parties renamed ne
+
+      parties
+      ne Falcon
+        on sheet 1
+      ne was
+        Newco
+      se Seller
+        on sheet 1
+      nw Newco
+        on sheet 1
+
+      lines
+      an arrow points to the party that is owed
+      zigzag means added
+      dotted means removed
+
+      obligations
+      1 ne to se removed sheet 1
+        Pay $5.
+      2 nw to se added sheet 1
+        Pay $5.
+      """)
+  })
+}
+
 test "with no earlier draft, a renamed party is keyed by its new name" with scenarios {
   with_tool(() => {
     expect draw([falcon], paper: :tabloid) == saved(2, """

@@ -1,6 +1,6 @@
 // What becomes of the --out folder. test/access.py tries access control lists, on a real disk.
 import server/scenarios { check_all_or_nothing, read_file, write_file }
-import /src/main { command_for, draw, refused, small, with_tool }
+import /src/main { command_for, draw, refused, saved_pages, small, two_parties, with_tool }
 
 // A box has room for six lines, so these need a second sheet.
 const crowded = small + "added: Ann -> Bob: Pay.\n".repeat(6)
@@ -60,6 +60,16 @@ test "somebody's own drawing isn't taken for a page because of its name" with sc
     expect draw([small])
       == refused(3, "pages holds sheet-3.svg, which isn't a page, so it wasn't replaced")
     expect read_file("pages/sheet-3.svg") == "<svg>my drawing</svg>"
+  })
+}
+
+test "a folder with only a drawing in it is left as it was" with scenarios {
+  drawing = "<svg>my drawing</svg>\n"
+  with_tool(() => {
+    write_file("pages/sheet-1.svg", drawing)
+    expect draw(["{two_parties}owes: Buyer -> Seller: Pay $5.\n"], paper: :tabloid)
+      == refused(3, "pages holds sheet-1.svg, which isn't a page, so it wasn't replaced")
+    expect saved_pages() == [drawing]
   })
 }
 

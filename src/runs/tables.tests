@@ -3,6 +3,8 @@ import server/scenarios
 import /src/main { draw, refused, saved_pages, two_parties, with_tool }
 import /src/samples { english_text }
 
+fn paying(what: Str) -> Text { "{two_parties}owes: Buyer -> Seller: Pay {what}.\n" }
+
 test "a table that puts the number sign into a digit is refused" with scenarios {
   var in_every_digit = english_text.replace("number 3456", "")
   for digit in 0..10 {
@@ -39,6 +41,26 @@ test "a table with which § 4a or § 4A would feel like § 4.1 is refused" with 
     accepted = draw([sections], capital_46)
     expect accepted.exit_code == 0
     expect accepted.stdout.ends_with("  See § 4.1\n\nSaved 2 pages in pages.\n")
+  })
+}
+
+test "a table with which 6.5 would feel like 645, or 1íb like ½, is refused" with scenarios {
+  with_tool(() => {
+    expect draw([paying("6.5%")], english_text.replace("4 145", "4 256"), :tabloid)
+      == refused(1, "table.txt: . and 4 would feel the same in a number")
+    expect draw([paying("$5")], "{english_text}\n½ 3456-1-34-12\ní 34", :tabloid)
+      == refused(1, "table.txt: the í of 1í could feel like more of the number")
+    expect saved_pages().is_empty()
+  })
+}
+
+test "the deal's missing characters are reported before those of the draft before" with scenarios {
+  with_tool(() => {
+    expect draw([paying("¥500"), paying("Peña")], paper: :tabloid)
+      == refused(1, "draft2.txt: the braille table lacks ñ (U+00F1)")
+    expect draw([paying("¥500"), paying("$5")], paper: :tabloid)
+      == refused(1, "draft1.txt: the braille table lacks ¥ (U+00A5)")
+    expect saved_pages().is_empty()
   })
 }
 
