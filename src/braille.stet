@@ -85,7 +85,7 @@ fn Table.check_alphabet(self) {
     }
   }
 
-  if @signs.has(:number) and not @signs.has(:letter) {
+  if @has_number_sign() and not @signs.has(:letter) {
     fail Mistake { message: "a number sign needs a letter sign too, to tell 4a from 41" }
   }
 
@@ -203,7 +203,7 @@ fn Table.could_pass_for(self, character: Char, digit: Char) -> Bool {
   // A sign such as ½ is written as a number on purpose, with a number sign of its own.
   number = @translate("{digit}")
   spells_a_number =
-    @signs.has(:number) and @characters.get(character) is some(own) and own.size > number.size
+    @has_number_sign() and @characters.get(character) is some(own) and own.size > number.size
   not spells_a_number and start_alike(@translate("{character}"), number)
 }
 
@@ -226,6 +226,8 @@ fn Table.cells_of(self, character: Char) -> List<Cell>? {
 }
 
 fn Table.sign(self, sign: Sign) -> List<Cell> { @signs.get(sign) else [] }
+
+pub fn Table.has_number_sign(self) -> Bool { @signs.has(:number) }
 
 // Returns each character of the text that has no braille, once.
 pub fn Table.missing_from(self, text: Str) -> List<Char> {
@@ -250,7 +252,7 @@ pub fn Table.translate(self, text: Str) -> List<Cell> {
   var output = List<Cell>(), number = Number.ended
   for at, character in characters {
     cells = @cells_of(character) else panic("the text was checked against the table")
-    if character is '0'..='9' or is_leading_point(characters, at) {
+    if character is '0'..='9' or point_at(characters, at) == :leading {
       if number is not :in_digits { output.extend(@sign(:number)) }
       number = :in_digits
     } else if character is not ',' | '.' {
@@ -266,30 +268,24 @@ pub fn Table.translate(self, text: Str) -> List<Cell> {
   output
 }
 
-// What a point with a digit after it is: as in $.01, as in 2.1, or as in No.5 and ...5.
-type PointKind = leading | inner | full_stop
+// What a point with a digit after it is. The last two are full stops.
+pub type PointKind =
+  | leading       // As in $.01.
+  | inner         // As in 2.1.
+  | after_letter  // As in No.5.
+  | after_point   // As in ...5.
 
-fn point_at(characters: [Char], at: Int) -> PointKind? {
+pub fn point_at(characters: [Char], at: Int) -> PointKind? {
   if characters.get(at) != '.' or characters.get(at + 1) is not some('0'..='9') { return none }
   before = characters.get(at - 1) else return :leading
   if before is '0'..='9' { return :inner }
-  if before == '.' or ends_a_letter(before) { :full_stop } else { :leading }
-}
-
-pub fn is_leading_point(characters: [Char], at: Int) -> Bool {
-  point_at(characters, at) == :leading
+  if before == '.' { return :after_point }
+  if ends_a_letter(before) { :after_letter } else { :leading }
 }
 
 // An accent that can't be composed with its letter is a character of its own.
 pub fn ends_a_letter(character: Char) -> Bool {
   unicode.is_letter(character) or unicode.category(character) is :nonspacing_mark | :spacing_mark
-}
-
-// Returns false if a cut before this position would part a leading point from its digit, or leave a
-// full stop at the start of a line, where it would get the number sign.
-pub fn Table.can_cut(self, characters: [Char], at: Int) -> Bool {
-  if is_leading_point(characters, at - 1) { return false }
-  point_at(characters, at) != :full_stop or not @signs.has(:number)
 }
 
 // Returns true for a sign such as ½ or ², whose own cells leave the reader in a number.

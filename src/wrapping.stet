@@ -1,5 +1,7 @@
 // Breaks print into lines whose braille fits a width.
-import ./amounts { Bond }
+part cutting
+
+import unicode
 import ./braille
 import ./source { Mistake }
 
@@ -89,7 +91,7 @@ fn pieces(word: Str, table: braille.Table, max_cells: Int) -> List<Text> {
 
   // Firmer bonds are joined first, so an amount is whole before anything else shares its line.
   var chunks = units(word, table, max_cells)
-  for bond in [Bond.in_part, :between_parts, :near, :loose] {
+  for bond in Bond.all.filter(each => each.depends_on_room) {
     chunks = joined(chunks, bond, table, max_cells)
   }
 
@@ -113,7 +115,7 @@ fn units(word: Str, table: braille.Table, max_cells: Int) -> List<Chunk> {
     in_chunks(result) == unspaced(word) and all_fit(result, table, max_cells)
   }
 
-  bonds = amounts.bonds(word.char_list(), table, max_cells)
+  bonds = bonds_in(word.char_list(), table, max_cells)
   var found = List<Chunk>(), at = 0
   for character in word.chars {
     invariant in_chunks(found) + unspaced(_rest) == unspaced(word)
