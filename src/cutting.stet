@@ -13,6 +13,85 @@ table Bond      | depends_on_room: Bool {
   broken        | false  // A line has to end here.
 }
 
+// Returns the word in pieces that each fit on a line. It's only cut if it's longer than one.
+fn pieces(word: Str, table: braille.Table, max_cells: Int) -> List<Text> {
+  claim if succeeds {
+    all_unspaced(result) == unspaced(word) and all_fit(result, table, max_cells)
+  }
+
+  claim if fits(word, table, max_cells) { succeeds and result == [word] }
+
+  if table.translate(word).size <= max_cells { return [word] }
+
+  // Firmer bonds are joined first, so an amount is whole before anything else shares its line.
+  bonds = bonds_in(word.char_list(), table, max_cells)
+  var found = smallest_pieces(word, bonds, table, max_cells)
+  for bond in Bond.all {
+    if bond.depends_on_room { found = joined_by(bond, found, bonds, table, max_cells) }
+  }
+
+  found
+}
+
+// Returns what's never cut: each character, or a point and the neighbor that says what it means.
+fn smallest_pieces(word: Str, bonds: [Bond], table: braille.Table, max_cells: Int) -> List<Text> {
+  claim if succeeds {
+    all_unspaced(result) == unspaced(word) and all_fit(result, table, max_cells)
+  }
+
+  var found = List<Text>(), at = 0
+  for character in word.chars {
+    invariant all_unspaced(found) + unspaced(_rest) == unspaced(word)
+
+    add_character(edit found, "{character}", bonds[at])
+    at += 1
+  }
+
+  prove all_unspaced(found) == unspaced(word)
+  for piece in found {
+    if table.translate(piece).size > max_cells {
+      fail Mistake { message: "the braille for {piece} is too wide for the paper" }
+    }
+  }
+
+  found
+}
+
+fn add_character(edit found: List<Text>, character: Str, bond: Bond) {
+  claim all_unspaced(found) == all_unspaced(old found) + unspaced(character)
+
+  if bond is :fixed and found.pop() is some(piece) {
+    found.push("{piece}{character}")
+  } else {
+    found.push(character)
+  }
+}
+
+// Joins each piece whose first character has this bond to the one before it, where there's room.
+fn joined_by(
+  bond: Bond,
+  smaller: [Text],
+  bonds: [Bond],
+  table: braille.Table,
+  max_cells: Int,
+) -> List<Text> {
+  proved require all_fit(smaller, table, max_cells)
+  claim all_unspaced(result) == all_unspaced(smaller) and all_fit(result, table, max_cells)
+
+  var found = List<Text>(), at = 0
+  for piece in smaller {
+    if bonds[at] == bond {
+      attach(edit found, "", piece, table, max_cells)
+    } else {
+      found.push(piece)
+    }
+
+    at += piece.char_count()
+  }
+
+  found
+}
+
 // Returns a bond for each character.
 fn bonds_in(characters: [Char], table: braille.Table, max_cells: Int) -> List<Bond> {
   word = Word(characters, table, max_cells)
