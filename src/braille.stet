@@ -14,6 +14,9 @@ pub const blank: Cell = 0
 pub const letters = "abcdefghijklmnopqrstuvwxyz"
 const digits = "0123456789"
 
+// A number runs on through these.
+const separators: [Char] = [',', '.']
+
 // Cells that say how to read the ones after them. `letter` ends a number.
 type Sign = capital | number | letter
 
@@ -65,7 +68,7 @@ pub fn Table.translate(self, text: Str) -> List<Cell> {
       if number is not :in_digits { output.extend(@sign(:number)) }
       number = :in_digits
     } else if character is not ',' | '.' {
-      if number is not :ended and @is_a_digit(cells[0]) { output.extend(@sign(:letter)) }
+      if number is not :ended and @needs_letter_sign(cells) { output.extend(@sign(:letter)) }
 
       // Most characters have one cell, and looking each of them up again would be slow.
       number = if cells.size > 1 and @ends_in_a_number(character) { :in_a_sign } else { :ended }
@@ -76,6 +79,9 @@ pub fn Table.translate(self, text: Str) -> List<Cell> {
 
   output
 }
+
+// Returns true if a character with these cells gets the letter sign after a number.
+fn Table.needs_letter_sign(self, cells: [Cell]) -> Bool { @is_a_digit(cells[0]) }
 
 // What a point with a digit after it is. The last two are full stops.
 pub type PointKind =
@@ -101,14 +107,15 @@ pub fn is_numeral(character: Char) -> Bool {
   unicode.category(character) is :decimal_number | :letter_number | :other_number
 }
 
-// Returns the cells of the comma and the point, which a number runs on through.
-fn Table.marks(self) -> List<List<Cell>> { [',', '.'].filter_map(mark => @cells_of(mark)) }
+fn Table.separator_cells(self) -> List<List<Cell>> {
+  separators.filter_map(separator => @cells_of(separator))
+}
 
 // Returns true for a sign such as ½ or ², whose own cells leave the reader in a number.
 pub fn Table.ends_in_a_number(self, character: Char) -> Bool {
   number = @number_in(character) else return false
-  marks = @marks().flat_map(cells => cells)
-  last = number.last_where(cell => @is_a_digit(cell) or not marks.has(cell)) else return false
+  separating = @separator_cells().flat_map(cells => cells)
+  last = number.last_where(cell => @is_a_digit(cell) or not separating.has(cell)) else return false
   @is_a_digit(last)
     and find_last(number, @sign(:letter)) is none
     and number.all(cell => @is_a_digit(cell) or not @is_one_of(letters, cell))

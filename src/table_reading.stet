@@ -5,8 +5,7 @@ part of braille
 pub fn Table.parse(text: Str) -> Table {
   var table = Table { characters: Map(), signs: Map() }
   for line in source.lines(text) { table.add_entry(line) }
-  table.check_alphabet()
-  table.check_amounts()
+  table.check()
   table
 }
 
