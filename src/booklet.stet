@@ -53,8 +53,8 @@ spec fn Booklet.has_every_page(self, deal: Deal, table: braille.Table) -> Bool {
   }
 }
 
-pub fn check_characters(deal: Deal, table: braille.Table) {
-  missing = table.missing_from(deal.wording())
+pub fn check_characters(wording: Str, table: braille.Table) {
+  missing = table.missing_from(wording)
   if not missing.is_empty() {
     fail Mistake { message: "the braille table lacks {braille.describe(missing)}" }
   }
@@ -92,7 +92,7 @@ pub fn make(history: History, paper: Paper) -> Booklet {
 
   deal = history.deal()
   table = history.roster.table
-  check_characters(deal, table)
+  check_characters(deal.wording(), table)
 
   party_keys = history.party_keys()
   sheets = layout.lay_out(deal, paper, diagrams.label_widths(deal, table))

@@ -1,11 +1,12 @@
-import ./samples { Debt, deal_of, english, english_text, everyone_owes_everyone }
+import ./deals { Draft }
+import ./samples { Debt, deal_of, draft_of, english, english_text, everyone_owes_everyone }
 
-fn pages_for(deal: Deal, table: braille.Table, paper: Paper) -> Booklet {
-  make(History.new(deal, table), paper)
+fn pages_for(draft: Draft, table: braille.Table, paper: Paper) -> Booklet {
+  make(History.new(draft, table), paper)
 }
 
 test "the key comes first, and the files sort in reading order" {
-  leaves = pages_for(everyone_owes_everyone(11), english(), :a4).leaves
+  leaves = pages_for(draft_of(everyone_owes_everyone(11)), english(), :a4).leaves
   names = leaves.map(leaf => leaf.file_name)
   expect names.is_sorted() and Set.of(names).size == names.size
   expect names.all(name => is_page_name(name))
@@ -21,12 +22,12 @@ test "the key comes first, and the files sort in reading order" {
 }
 
 test "any deal makes pages that pass their check" (owed: List<Debt>, paper: Paper) {
-  expect pages_for(deal_of(owed), english(), paper).leaves.size >= 2
+  expect pages_for(draft_of(deal_of(owed)), english(), paper).leaves.size >= 2
 }
 
 test "characters with no braille are all named, wherever they are" {
-  deal = deals.parse("title: ½\nparty: Peña\nparty: b\nadded: Peña -> b: Pay ¥5")
-  expect pages_for(deal, english(), :a4) fails Mistake {
+  draft = deals.parse("title: ½\nparty: Peña\nparty: b\nadded: Peña -> b: Pay ¥5")
+  expect pages_for(draft, english(), :a4) fails Mistake {
     message: "the braille table lacks ½ (U+00BD), ñ (U+00F1), ¥ (U+00A5)",
     ..,
   }
@@ -55,5 +56,5 @@ test "wide number signs and long amounts make pages too" (
   sign = List.filled(sign_cells, "3456").join("-")
   table = braille.Table.parse(english_text.replace("number 3456", "number {sign}"))
   deal = Deal { ..deal_of(owed.first_items(12)), title: "§ 2.1(b) $1{",000".repeat(groups)}a" }
-  expect pages_for(deal, table, paper).leaves.size >= 2
+  expect pages_for(draft_of(deal), table, paper).leaves.size >= 2
 }

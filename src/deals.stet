@@ -1,10 +1,11 @@
-// Reads the assistant's list of parties and obligations.
+// A Draft is the assistant's list of parties and obligations, which this module reads. A Deal is
+// what's drawn, which drafts.stet works out from one draft or several.
 import unicode
 import ./source { Mistake }
 
 pub type Revision = unchanged | changed | added | removed
 
-// `from` owes `to`. Both are positions in the deal's list of parties.
+// `from` owes `to`. Both are positions in the draft's or the deal's list of parties.
 pub data Obligation {
   number: Size,
   from: Size,
@@ -34,23 +35,12 @@ pub data Changes {
   old_names: Map<Size, Text> = Map(),  // Of the parties that were renamed, in their order.
 }
 
-// A draft's line that says that its party `new_name` is the previous draft's `old_name`.
-pub data Renaming { line_number: Int, old_name: Text, new_name: Text }
-
-pub spec fn give_distinct_names(renamings: [Renaming]) -> Bool {
-  every i in 0..renamings.size {
-    every j in 0..i {
-      unicode.name_key(renamings[i].new_name) != unicode.name_key(renamings[j].new_name)
-    }
-  }
-}
-
+// The newest draft, and whatever it dropped from the one just before.
 pub data Deal {
   title: Text? = none,
   parties: List<Text> = [],
-  renamings: List<Renaming> = [],
   obligations: List<Obligation> = [],
-  changes: Changes? = none,
+  changes: Changes? = none,  // Only if there was an earlier draft.
 }
 
 pub fn Deal.old_name(self, party: Size) -> Text? {
@@ -71,26 +61,50 @@ pub fn Deal.wording(self) -> Text {
   texts.join(" ")
 }
 
-pub spec fn Deal.is_numbered_in_order(self) -> Bool {
+// A draft's line that says that its party `new_name` is the previous draft's `old_name`.
+pub data Renaming { line_number: Int, old_name: Text, new_name: Text }
+
+pub spec fn give_distinct_names(renamings: [Renaming]) -> Bool {
+  every i in 0..renamings.size {
+    every j in 0..i {
+      unicode.name_key(renamings[i].new_name) != unicode.name_key(renamings[j].new_name)
+    }
+  }
+}
+
+// One file, as it was written. Its parties include those that it renames, by their new names.
+pub data Draft {
+  title: Text? = none,
+  parties: List<Text> = [],
+  renamings: List<Renaming> = [],
+  obligations: List<Obligation> = [],
+}
+
+// The draft's words that are shown if it's the newest. The old names in its renamings aren't.
+pub fn Draft.wording(self) -> Text {
+  Deal { title: @title, parties: @parties, obligations: @obligations }.wording()
+}
+
+pub spec fn Draft.is_numbered_in_order(self) -> Bool {
   every at, obligation in @obligations { obligation.number == at + 1 }
 }
 
-// The deal so far, and each party's position by its name, whatever its case.
-type Reader { is_oldest: Bool, deal: Deal = Deal {}, positions: Map<Text, Size> = Map() }
-  claim @deal.is_numbered_in_order() and give_distinct_names(@deal.renamings)
-  claim every renaming in @deal.renamings { @positions.has(unicode.name_key(renaming.new_name)) }
+// The draft so far, and each party's position by its name, whatever its case.
+type Reader { is_oldest: Bool, draft: Draft = Draft {}, positions: Map<Text, Size> = Map() }
+  claim @draft.is_numbered_in_order() and give_distinct_names(@draft.renamings)
+  claim every renaming in @draft.renamings { @positions.has(unicode.name_key(renaming.new_name)) }
 
 // Obligations are numbered from 1, in the order of their lines. Only the oldest draft may have
 // revision marks.
-pub fn parse(text: Str, is_oldest: Bool = true) -> Deal {
+pub fn parse(text: Str, is_oldest: Bool = true) -> Draft {
   claim if succeeds {
     result.is_numbered_in_order() and give_distinct_names(result.renamings)
   }
 
   var reader = Reader { is_oldest }
   for line in source.lines(text) { reader.add_line(line) }
-  if reader.deal.parties.is_empty() { fail Mistake { message: "it lists no parties" } }
-  reader.deal
+  if reader.draft.parties.is_empty() { fail Mistake { message: "it lists no parties" } }
+  reader.draft
 }
 
 table line_starts(is_oldest: Bool) -> Str {
@@ -123,8 +137,8 @@ fn Reader.revision_for(self, line: source.Line, word: Str) -> Revision {
 
 fn Reader.set_title(edit self, line: source.Line, title: Str) {
   if title.is_empty() { fail line.mistake("the title is blank") }
-  if @deal.title is not none { fail line.mistake("there's already a title") }
-  @deal.title = title
+  if @draft.title is not none { fail line.mistake("there's already a title") }
+  @draft.title = title
 }
 
 fn check_name(line: source.Line, name: Str) {
@@ -138,8 +152,8 @@ fn Reader.add_party(edit self, line: source.Line, name: Str) {
   check_name(line, name)
   key = unicode.name_key(name)
   if @positions.has(key) { fail line.mistake("{name} is listed twice") }
-  @positions[key] = @deal.parties.size
-  @deal.parties.push(name)
+  @positions[key] = @draft.parties.size
+  @draft.parties.push(name)
 }
 
 fn Reader.add_renamed_party(edit self, line: source.Line, rest: Str) {
@@ -148,7 +162,7 @@ fn Reader.add_renamed_party(edit self, line: source.Line, rest: Str) {
   (old_name, new_name) = (before.trim(), after.trim())
   check_name(line, old_name)
   @add_party(line, new_name)
-  @deal.renamings.push(Renaming { line_number: line.number, old_name, new_name })
+  @draft.renamings.push(Renaming { line_number: line.number, old_name, new_name })
 }
 
 fn Reader.add_obligation(edit self, line: source.Line, word: Str, rest: Str) {
@@ -161,8 +175,8 @@ fn Reader.add_obligation(edit self, line: source.Line, word: Str, rest: Str) {
   from = @position_of(line, from_name.trim())
   to = @position_of(line, to_name.trim())
   if from == to { fail line.mistake("{from_name.trim()} can't owe itself") }
-  number = @deal.obligations.size + 1
-  @deal.obligations.push(Obligation { number, from, to, revision, text: text.trim() })
+  number = @draft.obligations.size + 1
+  @draft.obligations.push(Obligation { number, from, to, revision, text: text.trim() })
 }
 
 fn Reader.position_of(self, line: source.Line, name: Str) -> Size {

@@ -2,15 +2,15 @@ import ./samples { verdict_on }
 
 fn verdict(text: Str, is_oldest: Bool = true) -> Text { verdict_on(() => parse(text, is_oldest)) }
 
-test "a deal is read, whatever the case and spacing of its names" {
-  deal = parse("""
+test "a draft is read, whatever the case and spacing of its names" {
+  draft = parse("""
     Title: Sale: draft 2
     party: Big  Buyer
     party: Seller
     // The price went up.
     Changed : big buyer->SELLER: pay at 9:30 -> noon
     """)
-  expect deal == Deal {
+  expect draft == Draft {
     title: "Sale: draft 2",
     parties: ["Big Buyer", "Seller"],
     obligations: [
@@ -18,7 +18,7 @@ test "a deal is read, whatever the case and spacing of its names" {
     ],
   }
 
-  expect deal.wording() == "Sale: draft 2 Big Buyer Seller pay at 9:30 -> noon"
+  expect draft.wording() == "Sale: draft 2 Big Buyer Seller pay at 9:30 -> noon"
 }
 
 test "every obligation is kept in order, even a repeated one" (steps: List<(Revision, Bool)>) {
@@ -67,20 +67,20 @@ test "a bad obligation is refused" {
 }
 
 test "a comment doesn't swallow the obligation on the line after it" {
-  deal = parse("party: a\nparty: b\n// New in draft 2.\u{2028}added: a -> b: pay\n")
-  expect deal.obligations
+  draft = parse("party: a\nparty: b\n// New in draft 2.\u{2028}added: a -> b: pay\n")
+  expect draft.obligations
     == [Obligation { number: 1, from: 0, to: 1, revision: :added, text: "pay" }]
 }
 
 test "a renamed party is listed by its new name" {
-  deal =
+  draft =
     parse("party: a\n\nRenamed : ¥  Co->Big  Buyer\nowes: a -> BIG BUYER: pay", each(true, false))
-  expect deal == Deal {
+  expect draft == Draft {
     ..parse("party: a\nparty: Big Buyer\nowes: a -> Big Buyer: pay"),
     renamings: [Renaming { line_number: 3, old_name: "¥ Co", new_name: "Big Buyer" }],
   }
 
-  expect deal.wording() == " a Big Buyer pay"
+  expect draft.wording() == " a Big Buyer pay"
 }
 
 test "both names of a renamed party follow the rules for names" {

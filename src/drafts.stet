@@ -3,7 +3,7 @@ part proofs/drafts
 
 import unicode
 import ./braille
-import ./deals { Changes, Deal, Obligation }
+import ./deals { Changes, Deal, Draft, Obligation }
 import ./keys { Key }
 import ./matching
 import ./rosters { Roster }
@@ -69,7 +69,7 @@ spec fn says(owed: Obligation, from: Size, to: Size, text: Text) -> Bool {
 }
 
 // The oldest draft keeps its own numbers and revision marks, and has no one to rename.
-pub fn History.new(oldest: Deal, table: braille.Table) -> History {
+pub fn History.new(oldest: Draft, table: braille.Table) -> History {
   proved require oldest.is_numbered_in_order()
   claim if succeeds {
     result.title == oldest.title and rosters.are_listed(oldest.parties, result.roster.parties)
@@ -84,7 +84,7 @@ pub fn History.new(oldest: Deal, table: braille.Table) -> History {
 }
 
 // Returns the history after one more draft, whose own numbers and revisions are ignored.
-pub fn History.after(self, draft: Deal) -> History {
+pub fn History.after(self, draft: Draft) -> History {
   proved require deals.give_distinct_names(draft.renamings)
   claim if succeeds {
     result.roster.follows(@roster, draft.renamings) and result.numbers_used >= @numbers_used
@@ -156,7 +156,7 @@ spec fn is_moved(a: Obligation, b: Obligation) -> Bool {
   a.number == b.number and a.revision == b.revision and a.text == b.text and a.was == b.was
 }
 
-fn on_roster(draft: Deal, roster: Roster) -> List<Obligation> {
+fn on_roster(draft: Draft, roster: Roster) -> List<Obligation> {
   claim result.size == draft.obligations.size
   claim every n, owed in draft.obligations {
     is_moved(result[n], owed)
@@ -331,7 +331,7 @@ pub fn History.party_keys(self) -> List<Key> {
 
 // The party that a draft renames is drawn with its old key and both of its names. The legend's own
 // claim takes them from there to the key.
-pub proof fn renamed_party_has_both_names(history: History, draft: Deal, line: Size, at: Size) {
+pub proof fn renamed_party_has_both_names(history: History, draft: Draft, line: Size, at: Size) {
   require deals.give_distinct_names(draft.renamings)
   require line < draft.renamings.size, at < history.roster.parties.size
   require rosters.renames(draft.renamings[line], history.roster.parties[at])

@@ -1,5 +1,5 @@
 import ./deals { Revision }
-import ./samples { Clause, Debt, deal_of, english, history_of, plain_matches }
+import ./samples { Clause, Debt, deal_of, draft_of, english, history_of, plain_matches }
 
 // A draft in which Ann owes Bob each of these.
 fn owing(texts: [Str]) -> Text {
@@ -15,7 +15,7 @@ fn told(texts: [Str]) -> List<Text> {
 
 test "a deal with no earlier draft is drawn as it was written" (owed: List<Debt>) {
   deal = deal_of(owed)
-  history = History.new(deal, english())
+  history = History.new(draft_of(deal), english())
   expect history.deal() == deal
   expect history.party_keys() == keys.invent(deal.parties, english())
 }
@@ -84,8 +84,9 @@ test "in the oldest draft, a renamed party is just a party" {
 // These all want the same key.
 type Name = bud | buck | burt | bunny
 
-// A party that's only mentioned in a term is listed too. The terms are between `hub` and another.
-data Draft {
+// What a generated draft is written from. A party that's only mentioned in a term is listed too.
+// The terms are between `hub` and another.
+data Outline {
   hub: Name,
   others: List<Name>,
   is_in_capitals: Bool,
@@ -95,12 +96,12 @@ data Draft {
 
 data Term { other: Name, clause: Clause, mark: Revision }
 
-fn Draft.names(self) -> List<Name> {
+fn Outline.names(self) -> List<Name> {
   Set.of(@others + @terms.map(term => term.other) + [@hub]).keys()
 }
 
 // Drops the renamings that would be refused.
-fn mended(drafts: [Draft]) -> List<Draft> {
+fn mended(drafts: [Outline]) -> List<Outline> {
   List.filled_by(drafts.size, at => {
     var old_names = Map<Name, Name>()
     for name in drafts[at].names() {
@@ -111,23 +112,23 @@ fn mended(drafts: [Draft]) -> List<Draft> {
       }
     }
 
-    Draft { ..drafts[at], old_names }
+    Outline { ..drafts[at], old_names }
   })
 }
 
-fn Draft.spelling(self, name: Name) -> Text {
+fn Outline.spelling(self, name: Name) -> Text {
   if @is_in_capitals { name.name.upper_ascii() } else { name.name }
 }
 
 // Returns who owes whom, the wording and the mark of each line.
-fn Draft.lines(self, call: fn(Name) -> Text) -> List<(Text, Text, Revision)> {
+fn Outline.lines(self, call: fn(Name) -> Text) -> List<(Text, Text, Revision)> {
   @terms.filter(term => term.other != @hub).map(term => {
     (from, to) = if term.clause.is_reversed { (term.other, @hub) } else { (@hub, term.other) }
     ("{call(from)} -> {call(to)}", term.clause.text(), term.mark)
   })
 }
 
-fn Draft.text(self, is_oldest: Bool) -> Text {
+fn Outline.text(self, is_oldest: Bool) -> Text {
   var text = ""
   for name in @names() {
     start = if @old_names.get(name) is some(was) { "renamed: {was.name} ->" } else { "party:" }
@@ -141,7 +142,7 @@ fn Draft.text(self, is_oldest: Bool) -> Text {
   text
 }
 
-fn texts_of(drafts: [Draft]) -> List<Text> {
+fn texts_of(drafts: [Outline]) -> List<Text> {
   List.filled_by(drafts.size, at => drafts[at].text(is_oldest: at == 0))
 }
 
@@ -149,7 +150,7 @@ fn texts_of(drafts: [Draft]) -> List<Text> {
 type Cast = Map<Name, Size>
 
 // A slow model of who is who. Returns each draft's cast, and each party's first name.
-fn plain_casts(drafts: [Draft]) -> (List<Cast>, List<Text>) {
+fn plain_casts(drafts: [Outline]) -> (List<Cast>, List<Text>) {
   var casts = List<Cast>(), first_names = List<Text>()
   for draft in drafts {
     var renamed = Cast()
@@ -180,13 +181,13 @@ fn last_known_as(name: Name, casts: [Cast]) -> Size? {
   none
 }
 
-fn Draft.name_of(self, party: Size, cast: Cast) -> Text? {
+fn Outline.name_of(self, party: Size, cast: Cast) -> Text? {
   name = try @names().first_where(each => cast[each] == party)
   @spelling(name)
 }
 
 // A slow model of the numbers and revisions, which knows parties only by their keys.
-fn plain_obligations(drafts: [Draft], casts: [Cast], all_keys: [Key]) -> List<Text> {
+fn plain_obligations(drafts: [Outline], casts: [Cast], all_keys: [Key]) -> List<Text> {
   var live = List<(Int, Text, Text)>(), highest = 0, said = List<Text>()
   for (parties, wording, mark) in drafts[0].lines(name => all_keys[casts[0][name]].print) {
     highest += 1
@@ -231,7 +232,7 @@ fn History.drawn(self) -> List<Text> {
   })
 }
 
-fn expect_as_modeled(drafts: [Draft]) {
+fn expect_as_modeled(drafts: [Outline]) {
   texts = texts_of(drafts)
   history = history_of(texts.map(text => text[..]))
   (casts, first_names) = plain_casts(drafts)
@@ -259,19 +260,19 @@ fn expect_as_modeled(drafts: [Draft]) {
 }
 
 test "any drafts compare as a slow model says" (
-  older: List<Draft>,
-  previous: Draft,
-  newest: Draft,
+  older: List<Outline>,
+  previous: Outline,
+  newest: Outline,
 ) {
   drafts = older + [previous, newest]
-  expect_as_modeled(drafts.map(draft => Draft { ..draft, old_names: Map() }))
+  expect_as_modeled(drafts.map(draft => Outline { ..draft, old_names: Map() }))
   expect_as_modeled(mended(drafts))
 }
 
 test "a change of name alone changes no obligation" (
-  oldest: Draft,
-  between: List<Draft>,
-  previous: Draft,
+  oldest: Outline,
+  between: List<Outline>,
+  previous: Outline,
   shift: u8,
 ) {
   texts = texts_of(mended([oldest] + between + [previous]))
@@ -289,7 +290,7 @@ test "a change of name alone changes no obligation" (
     renamed.add("owes: {parties}: {wording}\n")
   }
 
-  repeated = Draft { ..previous, old_names: Map() }.text(is_oldest: false)
+  repeated = Outline { ..previous, old_names: Map() }.text(is_oldest: false)
   after = history.after(deals.parse(renamed))
   expect after.obligations.all(owed => owed.revision == :unchanged)
   expect after.drawn() == history.after(deals.parse(repeated)).drawn()

@@ -6,7 +6,7 @@ import io
 import system
 import ./booklet { Booklet, Leaf }
 import ./braille
-import ./deals { Deal }
+import ./deals { Draft }
 import ./drafts { History }
 import ./legend
 import ./pages { Paper }
@@ -123,7 +123,7 @@ fn add_page(edit tree: file_trees.TreeWriter, leaf: Leaf) {
 fn read_drafts(files: [cli.File], table_file: cli.File) -> History {
   texts = files.map(file => read_input(file))
   table_text = read_input(table_file)
-  var parsed = List<Deal>()
+  var parsed = List<Draft>()
   for at, text in texts {
     parsed.push(deals.parse(text, is_oldest: at == 0) catch mistake {
       fail blame(files[at], mistake)
@@ -139,15 +139,15 @@ fn read_drafts(files: [cli.File], table_file: cli.File) -> History {
   // All of the deal is shown. So if it passes, any other character is from the draft before it.
   if files.size > 1 {
     newest = files.size - 1
-    check_characters(parsed[newest], table, files[newest])
-    check_characters(history.deal(), table, files[newest - 1])
+    check_characters(parsed[newest].wording(), table, files[newest])
+    check_characters(history.deal().wording(), table, files[newest - 1])
   }
 
   history
 }
 
-fn check_characters(deal: Deal, table: braille.Table, file: cli.File) {
-  booklet.check_characters(deal, table) catch mistake { fail blame(file, mistake) }
+fn check_characters(wording: Str, table: braille.Table, file: cli.File) {
+  booklet.check_characters(wording, table) catch mistake { fail blame(file, mistake) }
 }
 
 fn run(options: Options) {

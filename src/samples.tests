@@ -1,7 +1,7 @@
 // Inputs and helpers that several modules' tests share.
 import ./braille
 import ./courses { Course, Leg }
-import ./deals { Deal, Obligation, Revision }
+import ./deals { Deal, Draft, Obligation, Revision }
 import ./diagrams
 import ./drafts { History }
 import ./geometry { Point }
@@ -62,6 +62,11 @@ pub fn deal_of(debts: [Debt]) -> Deal {
   }
 
   Deal { parties: List.filled_by(12, party => "Party {party}"), obligations }
+}
+
+// The draft that's drawn as this deal, when there's none before it.
+pub fn draft_of(deal: Deal) -> Draft {
+  Draft { title: deal.title, parties: deal.parties, obligations: deal.obligations }
 }
 
 // Each of the parties owes each of the others.
