@@ -14,10 +14,11 @@ pub type History {
   pub readonly obligations: List<Obligation>,
   pub readonly numbers_used: Size,
   title: Text?,
-  has_previous: Bool = false,
-  previous_title: Text? = none,
+  previous: PreviousDraft? = none,  // It's none while there's only one draft.
 }
   claim are_numbered(@obligations, @numbers_used)
+
+data PreviousDraft { title: Text? }
 
 // The numbers rise, so no two are the same.
 spec fn are_numbered(obligations: [Obligation], highest: Int) -> Bool {
@@ -95,7 +96,7 @@ pub fn History.after(self, draft: Draft) -> History {
   }
 
   claim if succeeds {
-    result.has_previous and every renaming in draft.renamings {
+    result.previous is not none and every renaming in draft.renamings {
       any earlier in @roster.parties { rosters.renames(renaming, earlier) }
     }
   }
@@ -146,20 +147,19 @@ pub fn History.after(self, draft: Draft) -> History {
     obligations,
     numbers_used,
     title: draft.title,
-    has_previous: true,
-    previous_title: @title,
+    previous: PreviousDraft { title: @title },
   }
 }
 
-// They only differ in how they name their parties.
-spec fn is_moved(a: Obligation, b: Obligation) -> Bool {
+// A draft, the roster and a deal each give the same party a position of their own.
+spec fn differ_only_in_parties(a: Obligation, b: Obligation) -> Bool {
   a.number == b.number and a.revision == b.revision and a.text == b.text and a.was == b.was
 }
 
 fn on_roster(draft: Draft, roster: Roster) -> List<Obligation> {
   claim result.size == draft.obligations.size
   claim every n, owed in draft.obligations {
-    is_moved(result[n], owed)
+    differ_only_in_parties(result[n], owed)
       and roster.is_named(result[n].from, draft.parties[owed.from])
       and roster.is_named(result[n].to, draft.parties[owed.to])
   }
@@ -277,12 +277,12 @@ fn History.shown(self) -> List<Size> {
 pub fn History.deal(self) -> Deal {
   claim result.title == @title
   claim result.parties == @shown().map(at => @roster.parties[at].name)
-  claim if @has_previous {
+  claim if @previous is not none {
     every place, at in @shown() { result.old_name(place) == @roster.parties[at].was }
   }
 
   claim result.obligations.size == @obligations.size and every n, owed in result.obligations {
-    is_moved(owed, @obligations[n])
+    differ_only_in_parties(owed, @obligations[n])
       and @shown().get(owed.from) == @obligations[n].from
       and @shown().get(owed.to) == @obligations[n].to
   }
@@ -302,7 +302,7 @@ pub fn History.deal(self) -> Deal {
     obligations: @obligations.map(owed => {
       Obligation { ..owed, from: places[owed.from], to: places[owed.to] }
     }),
-    changes: if @has_previous { changes_among(parties, since: @previous_title) } else { none },
+    changes: @previous.map(previous => changes_among(parties, since: previous.title)),
   }
 }
 
