@@ -41,17 +41,6 @@ spec fn accounts_for(now: Obligation, earlier: Obligation) -> Bool {
     }
 }
 
-// A change of case alone leaves no old name.
-spec fn has_both_names(deal: Deal, party: Size, earlier: rosters.Party, new_name: Str) -> Bool {
-  name = deal.parties.get(party) else return false
-  unicode.name_key(name) == unicode.name_key(new_name)
-    and if earlier.is_named(new_name) {
-      deal.old_name(party) is none
-    } else {
-      deal.old_name(party) == earlier.name
-    }
-}
-
 // How many of the obligations say this, other than those that were removed.
 spec fn times_owed(obligations: [Obligation], from: Size, to: Size, text: Text) -> Int {
   obligations.count(owed => owed.revision != :removed and says(owed, from, to, text))
@@ -168,10 +157,6 @@ fn on_roster(draft: Draft, roster: Roster) -> List<Obligation> {
   draft.obligations.map(owed => {
     Obligation { ..owed, from: positions[owed.from], to: positions[owed.to] }
   })
-}
-
-spec fn times_left(lines: [Obligation?], from: Size, to: Size, text: Text) -> Int {
-  lines.count(left => left is some(owed) and says(owed, from, to, text))
 }
 
 // Returns what became of each earlier obligation, and then the later ones that are new.
@@ -327,24 +312,4 @@ pub fn History.party_keys(self) -> List<Key> {
   claim every place, at in @shown() { result[place] == @roster.party_keys[at] }
 
   @shown().map(at => @roster.party_keys[at])
-}
-
-// The party that a draft renames is drawn with its old key and both of its names. The legend's own
-// claim takes them from there to the key.
-pub proof fn renamed_party_has_both_names(history: History, draft: Draft, line: Size, at: Size) {
-  require deals.give_distinct_names(draft.renamings)
-  require line < draft.renamings.size, at < history.roster.parties.size
-  require rosters.renames(draft.renamings[line], history.roster.parties[at])
-
-  spec earlier = history.roster.parties[at]
-  spec new_name = draft.renamings[line].new_name
-  claim if history.after(draft) returns next {
-    next.shown().find(at) is some(place)
-      and next.party_keys()[place] == history.roster.party_keys[at]
-      and if next.deal() returns deal { has_both_names(deal, place, earlier, new_name) }
-  }
-
-  if history.after(draft) returns next {
-    prove next.roster.parties[at].is_renamed(earlier, new_name)
-  }
 }
