@@ -1,4 +1,5 @@
 import ./deals { Draft }
+import ./svg
 import ./samples { Debt, deal_of, draft_of, english, english_text, everyone_owes_everyone }
 
 fn pages_for(draft: Draft, table: braille.Table, paper: Paper) -> Booklet {
@@ -38,6 +39,12 @@ test "a heading that's too wide is refused, and not shrunk" {
   expect pages_for(deals.parse("party: Ann"), table, :a4) fails Mistake {
     message: "the heading \"key 1 of 1\" is too wide for the paper",
     ..,
+  }
+}
+
+test "each page is known for one of ours, so that a later run can replace it" {
+  for leaf in pages_for(draft_of(everyone_owes_everyone(4)), english(), each(Paper.all)).leaves {
+    expect svg.is_page(svg.render(leaf.page))
   }
 }
 

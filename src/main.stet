@@ -1,17 +1,16 @@
 // deal-diagrams DEAL [--after FILE]... --braille TABLE --out FOLDER [--paper SIZE]
+part saving
+
 import cli
-import file_details
-import file_trees
 import io
 import system
-import ./booklet { Booklet, Leaf }
+import ./booklet
 import ./braille
 import ./deals { Draft }
 import ./drafts { History }
 import ./legend
 import ./pages { Paper }
 import ./source { Mistake }
-import ./svg
 
 // Lays out a contract's parties and obligations as SVG pages for raised-line printing.
 data Options {
@@ -39,84 +38,6 @@ fn read_input(file: cli.File) -> Text {
 fn blame(file: cli.File, mistake: Mistake) -> Failure {
   place = if mistake.line_number is some(number) { ", line {number}" } else { "" }
   :bad_input("{file.text()}{place}: {mistake.message}")
-}
-
-// The whole folder is swapped for a new one, so it never holds part of a set, or two drafts' pages.
-fn save(made: Booklet, folder: cli.File) {
-  claim if succeeds {
-    every leaf in made.leaves { add_page(_, leaf) returned _ }
-  }
-
-  other = first_other_file(folder.path()) catch e { fail Failure.write_failed(e.unquoted()) }
-  if other is some(name) {
-    fail Failure.write_failed(
-      "{folder.text()} holds {name}, which isn't a page, so it wasn't replaced"
-    )
-  }
-
-  risk = risk_to_access(folder.path()) catch e { fail Failure.write_failed(e.unquoted()) }
-  if risk is some(found) {
-    fail Failure.write_failed("{folder.text()} {found.reason}, so it wasn't replaced")
-  }
-
-  options = system.TreeOptions {
-    max_total_bytes: Size.largest(),
-    mode: 0o666,
-    replace_target: true,
-  }
-
-  file_trees.save_tree_with(folder.path(), options, (edit tree) => {
-    for leaf in made.leaves { add_page(edit tree, leaf) }
-  }) catch e {
-    fail Failure.write_failed("{folder.text()}: {e}")
-  }
-}
-
-// Returns the name of something in the folder that isn't one of our pages. A name isn't enough to
-// tell, since other programs save a sheet-1.svg too.
-fn first_other_file(folder: Path) -> Text? {
-  entries = io.list(folder) catch io.Error { reason: :missing, .. } { [] }
-  for entry in entries {
-    is_page = entry.stat.kind is :file
-      and booklet.is_page_name(entry.name)
-      and svg.is_page(io.read("{folder}/{entry.name}"))
-    if not is_page { return entry.name }
-  }
-
-  none
-}
-
-table AccessRisk | reason: Str {
-  loses_list     | "has an access control list, which saving can't keep"
-  gains_list     | "would take on the access control list of the folder above it"
-}
-
-// Linux keeps a folder's own list, and the one that it passes on to what's made in it, under these.
-const own_list = "system.posix_acl_access"
-const passed_on_list = "system.posix_acl_default"
-
-// Returns why a new folder in this one's place might let in somebody new. The swap itself gives no
-// more than the old mode does, but it knows nothing of lists.
-fn risk_to_access(folder: Path) -> AccessRisk? {
-  details = try file_details.metadata(folder, follow: true)
-  opened = io.Folder.open_to_read(folder)
-  if has_list(opened, own_list) or has_list(opened, passed_on_list) { return :loses_list }
-
-  // A list gives nobody more than the group's part of the mode.
-  if (details.mode & 0o070) == 0 { return none }
-  above = io.Folder.open_to_read("{folder}/..")
-  if has_list(above, passed_on_list) { :gains_list } else { none }
-}
-
-fn has_list(folder: io.Folder, name: Str) -> Bool {
-  names = file_details.attributes(folder) catch io.Error { reason: :unsupported, .. } { [] }
-  names.any(attribute => attribute == name.bytes)
-}
-
-fn add_page(edit tree: file_trees.TreeWriter, leaf: Leaf) {
-  claim if succeeds { file_trees.TreeWriter.add_file(_, leaf.file_name) returned _ }
-
-  tree.add_file(leaf.file_name, fill: add => add(svg.render(leaf.page)))
 }
 
 // Returns the history of the drafts, which are oldest first and end with the deal.

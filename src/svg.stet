@@ -5,6 +5,9 @@ import ./geometry { Point }
 import ./marks { Mark, Writing, barbs, dot_diameter }
 import ./pages { Figure, Page }
 
+// `is_page` knows a page by its first and fourth lines. So keep the svg tag, the title, the
+// heading's group and its braille on one line each, with nothing between them, or a later run will
+// take these pages for somebody else's files and refuse to replace them.
 pub fn render(page: Page) -> Text {
   width = millimeters(page.paper.width)
   height = millimeters(page.paper.height)
