@@ -53,12 +53,8 @@ spec fn Booklet.has_every_page(self, deal: Deal, table: braille.Table) -> Bool {
   }
 }
 
-pub fn check_characters(wording: Str, table: braille.Table) {
-  missing = table.missing_from(wording)
-  if not missing.is_empty() {
-    fail Mistake { message: "the braille table lacks {braille.describe(missing)}" }
-  }
-}
+// The characters that would be shown, and that the table has no braille for.
+pub data MissingBraille { characters: List<Char> }
 
 pub fn make(history: History, paper: Paper) -> Booklet {
   claim if succeeds { result.party_keys == history.party_keys() }
@@ -92,7 +88,8 @@ pub fn make(history: History, paper: Paper) -> Booklet {
 
   deal = history.deal()
   table = history.roster.table
-  check_characters(deal.wording(), table)
+  missing = table.missing_from(deal.wording())
+  if not missing.is_empty() { fail MissingBraille { characters: missing } }
 
   party_keys = history.party_keys()
   sheets = layout.lay_out(deal, paper, diagrams.label_widths(deal, table))

@@ -28,10 +28,7 @@ test "any deal makes pages that pass their check" (owed: List<Debt>, paper: Pape
 
 test "characters with no braille are all named, wherever they are" {
   draft = deals.parse("title: ½\nparty: Peña\nparty: b\nadded: Peña -> b: Pay ¥5")
-  expect pages_for(draft, english(), :a4) fails Mistake {
-    message: "the braille table lacks ½ (U+00BD), ñ (U+00F1), ¥ (U+00A5)",
-    ..,
-  }
+  expect pages_for(draft, english(), :a4) fails MissingBraille { characters: ['½', 'ñ', '¥'] }
 }
 
 test "a heading that's too wide is refused, and not shrunk" {

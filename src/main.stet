@@ -40,10 +40,16 @@ fn blame(file: cli.File, mistake: Mistake) -> Failure {
   :bad_input("{file.text()}{place}: {mistake.message}")
 }
 
-// Returns the history of the drafts, which are oldest first and end with the deal.
-fn read_drafts(files: [cli.File], table_file: cli.File) -> History {
+// There's a draft for each file. They're oldest first, and end with the deal.
+type Inputs { files: List<cli.File>, drafts: List<Draft>, table: braille.Table }
+  claim every draft in @drafts {
+    draft.is_numbered_in_order() and deals.give_distinct_names(draft.renamings)
+  }
+
+fn Inputs.read(options: Options) -> Inputs {
+  files = options.after + [options.deal]
   texts = files.map(file => read_input(file))
-  table_text = read_input(table_file)
+  table_text = read_input(options.braille)
   var parsed = List<Draft>()
   for at, text in texts {
     parsed.push(deals.parse(text, is_oldest: at == 0) catch mistake {
@@ -51,32 +57,48 @@ fn read_drafts(files: [cli.File], table_file: cli.File) -> History {
     })
   }
 
-  table = braille.Table.parse(table_text) catch mistake { fail blame(table_file, mistake) }
-  var history = History.new(parsed[0], table) catch mistake { fail blame(files[0], mistake) }
-  for at in 1..files.size {
-    history = history.after(parsed[at]) catch mistake { fail blame(files[at], mistake) }
-  }
+  table = braille.Table.parse(table_text) catch mistake { fail blame(options.braille, mistake) }
+  Inputs { files, drafts: parsed, table }
+}
 
-  // All of the deal is shown. So if it passes, any other character is from the draft before it.
-  if files.size > 1 {
-    newest = files.size - 1
-    check_characters(parsed[newest].wording(), table, files[newest])
-    check_characters(history.deal().wording(), table, files[newest - 1])
+fn Inputs.history(self) -> History {
+  var history = History.new(@drafts[0], @table) catch mistake { fail blame(@files[0], mistake) }
+  for at in 1..@drafts.size {
+    history = history.after(@drafts[at]) catch mistake { fail blame(@files[at], mistake) }
   }
 
   history
 }
 
-fn check_characters(wording: Str, table: braille.Table, file: cli.File) {
-  booklet.check_characters(wording, table) catch mistake { fail blame(file, mistake) }
+// Reports the newest draft's own missing characters, if it has any. Otherwise they're all in what's
+// shown of the draft before it.
+fn Inputs.blame_missing(self, missing: booklet.MissingBraille) -> Failure {
+  newest = @drafts.size - 1
+  own = @table.missing_from(@drafts[newest].wording())
+  if own.is_empty() {
+    blame(@files[newest - 1], table_lacks(missing.characters))
+  } else {
+    blame(@files[newest], table_lacks(own))
+  }
+}
+
+fn table_lacks(characters: [Char]) -> Mistake {
+  Mistake { message: "the braille table lacks {braille.describe(characters)}" }
 }
 
 fn run(options: Options) {
   claim before save(saved, _) { last booklet.make returned made and identical(made, saved) }
   claim if succeeds { save returned _ }
 
-  history = read_drafts(options.after + [options.deal], options.braille)
-  made = booklet.make(history, options.paper) catch mistake { fail blame(options.deal, mistake) }
+  inputs = Inputs.read(options)
+  history = inputs.history()
+  made = booklet.make(history, options.paper) catch e {
+    fail match e {
+      Mistake(mistake) => blame(options.deal, mistake)
+      booklet.MissingBraille(missing) => inputs.blame_missing(missing)
+    }
+  }
+
   save(made, options.out)
   Console.print(
     "{legend.printed(made.key)}\nSaved {made.leaves.size} pages in {options.out.text()}."

@@ -54,6 +54,13 @@ test "a table with which 6.5 would feel like 645, or 1íb like ½, is refused" w
   })
 }
 
+test "each character that the table lacks is named" with scenarios {
+  with_tool(() => {
+    expect draw(["title: ½\nparty: Peña\nparty: b\nadded: Peña -> b: Pay ¥5"])
+      == refused(1, "draft1.txt: the braille table lacks ½ (U+00BD), ñ (U+00F1), ¥ (U+00A5)")
+  })
+}
+
 test "the deal's missing characters are reported before those of the draft before" with scenarios {
   with_tool(() => {
     expect draw([paying("¥500"), paying("Peña")], paper: :tabloid)
