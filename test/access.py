@@ -5,11 +5,11 @@ import itertools
 import os
 import shutil
 import struct
-import subprocess
 import sys
 from pathlib import Path
 
-EXAMPLES = Path(__file__).parent / "../examples"
+import program
+
 FOLDER = Path("above/pages")
 
 # A folder's own list, and the one that it passes on to what's made in it.
@@ -25,9 +25,7 @@ def access_list(named, group=0, others=0):
 
 
 def save(draft):
-    deal, table = EXAMPLES / draft, EXAMPLES / "english.table"
-    command = [os.environ["PROGRAM"], deal, "-b", table, "-o", FOLDER]
-    return subprocess.run(command, capture_output=True, encoding="utf-8", umask=0o022)
+    return program.run(program.EXAMPLES / draft, out=FOLDER)
 
 
 def start(mode):

@@ -12,7 +12,8 @@ import xml.etree.ElementTree as xml
 import zlib
 from pathlib import Path
 
-EXAMPLES = Path(__file__).parent / "../examples"
+import program
+
 POINT = 25.4 / 72
 SVG = "{http://www.w3.org/2000/svg}"
 PAPERS = {
@@ -27,13 +28,6 @@ CHROMIUM = shutil.which("chromium")
 if not CHROMIUM:
     Path(os.environ["SKIP_FILE"]).write_text("Chromium isn't installed")
     sys.exit()
-
-
-def draw(paper):
-    deal, table = EXAMPLES / "harbor-mill.deal", EXAMPLES / "english.table"
-    command = [os.environ["PROGRAM"], deal, "-b", table, "-o", "pages", "--paper", paper]
-    subprocess.run(command, check=True, capture_output=True)
-    return sorted(Path("pages").iterdir())
 
 
 def print_to_pdf(page):
@@ -102,7 +96,8 @@ def agree(lengths, others):
 
 
 for paper, size in PAPERS.items():
-    pages = draw(paper)
+    program.run_to_success(program.EXAMPLES / "harbor-mill.deal", paper)
+    pages = program.saved_pages()
     for page in pages[0], pages[-1]:
         sheet, shapes = read_pdf(print_to_pdf(page))
         left, _, right, _ = shapes[0]

@@ -6,15 +6,13 @@ Lengths are in millimeters.
 """
 import itertools
 import math
-import os
 import random
 import re
-import subprocess
 import xml.etree.ElementTree as xml
 from pathlib import Path
 
-EXAMPLES = Path(__file__).parent / "../examples"
-TABLE = EXAMPLES / "english.table"
+import program
+
 SVG = "{http://www.w3.org/2000/svg}"
 ROUNDING = 1e-6
 LETTERS = dict(zip("⠁⠃⠉⠙⠑⠋⠛⠓⠊⠚⠅⠇⠍⠝⠕⠏⠟⠗⠎⠞⠥⠧⠺⠭⠽⠵", "abcdefghijklmnopqrstuvwxyz"))
@@ -222,7 +220,7 @@ def made_up(party_count, obligation_count):
 
 
 def example():
-    text = (EXAMPLES / "harbor-mill.deal").read_text("utf-8")
+    text = (program.EXAMPLES / "harbor-mill.deal").read_text("utf-8")
     owed = re.findall(r"^(\w+): (.+) -> (.+?): (.+)", text, re.M)
     return (
         re.search("^title: (.+)", text, re.M)[1],
@@ -247,11 +245,10 @@ def write(path, deal):
 
 def draw(deal, paper, after=()):
     write("deal", deal)
-    command = [os.environ["PROGRAM"], "deal", "-b", TABLE, "-o", "pages", "--paper", paper]
-    for at, draft in enumerate(after):
-        write(f"draft-{at}", draft)
-        command += ["--after", f"draft-{at}"]
-    return subprocess.check_output(command, encoding="utf-8")
+    earlier = [f"draft-{at}" for at in range(len(after))]
+    for path, draft in zip(earlier, after):
+        write(path, draft)
+    return program.run_to_success("deal", paper, earlier)
 
 
 def check(deal, paper):
@@ -263,7 +260,7 @@ def check(deal, paper):
 def check_pages(title, names, owed, changes=(), was=None):
     """Returns each party's key. `owed` goes by number, and `was` by number or by a party's name."""
     was = was or {}
-    paths = sorted(Path("pages").iterdir())
+    paths = program.saved_pages()
     key_count = sum(path.name.startswith("key") for path in paths)
     entries, meanings = read_key(paths[:key_count])
 
