@@ -46,6 +46,13 @@ expect_as_shown() {
 }
 
 ln -s "$examples" examples
+
+# Its first section shows the whole of a deal, the commands, and all that the last of them prints.
+expect_as_shown 'A first deal'
+sed -n 's/^    //p' section > shown
+{ cat examples/sale.deal; grep -E '^(stet|tmp/main) ' shown; cat out; } | grep . | diff shown -
+test "$(echo pages/*)" = "pages/key-1.svg pages/sheet-1.svg"
+
 expect_as_shown 'Comparing drafts' changes obligations
 expect_as_shown 'Renaming a party' changes parties
 
