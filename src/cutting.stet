@@ -27,7 +27,9 @@ fn pieces(word: Str, table: braille.Table, max_cells: Int) -> List<Text> {
   bonds = bonds_in(word.char_list(), table, max_cells)
   var found = smallest_pieces(word, bonds, table, max_cells)
   for bond in Bond.all {
-    if bond.depends_on_room { found = joined_by(bond, found, bonds, table, max_cells) }
+    if bond.depends_on_room and bonds.has(bond) {
+      found = joined_by(bond, found, bonds, table, max_cells)
+    }
   }
 
   found
@@ -70,23 +72,19 @@ fn add_character(edit found: List<Text>, character: Str, bond: Bond) {
 // Joins each piece whose first character has this bond to the one before it, where there's room.
 fn joined_by(
   bond: Bond,
-  smaller: [Text],
+  take smaller: List<Text>,
   bonds: [Bond],
   table: braille.Table,
   max_cells: Int,
 ) -> List<Text> {
   proved require all_fit(smaller, table, max_cells)
-  claim all_unspaced(result) == all_unspaced(smaller) and all_fit(result, table, max_cells)
+  claim all_unspaced(result) == all_unspaced(old smaller) and all_fit(result, table, max_cells)
 
   var found = List<Text>(), at = 0
-  for piece in smaller {
-    if bonds[at] == bond {
-      attach(edit found, "", piece, table, max_cells)
-    } else {
-      found.push(piece)
-    }
-
+  for piece in take smaller {
+    is_held = bonds[at] == bond
     at += piece.char_count()
+    if is_held { attach(edit found, "", piece, table, max_cells) } else { found.push(piece) }
   }
 
   found
@@ -104,28 +102,28 @@ data Word {
   roles: List<Role>,
   is_in_amount: List<Bool>,
 
-  // These get a line each. If 4a just fills a line, the point of 4a.5 can't stay with the a without
-  // cutting the amount, and would read as a decimal point if it went with the 5.
-  lone_points: Set<Size>,
+  // Such a point gets its own line. If 4a just fills a line, the point of 4a.5 can't stay with the
+  // a without cutting the amount, and would read as a decimal point if it went with the 5.
+  is_lone_point: List<Bool>,
 }
 
 fn Word.new(characters: [Char], table: braille.Table, max_cells: Int) -> Word {
   roles = List.filled_by(characters.size, at => role_at(characters, at, table))
-  var is_in_amount = List.filled(characters.size, false), lone_points = Set<Size>()
+  var is_in_amount = List.filled(characters.size, false)
+  var is_lone_point = List.filled(characters.size, false)
   for (start, end) in amounts_in(roles) {
     is_in_amount[start..end].fill(true)
-    if roles.get(end) == :abbreviation_point
-        and fills_a_line(characters[start..end], table, max_cells) {
-      _ = lone_points.add(end)
+    if roles.get(end) == :abbreviation_point {
+      is_lone_point[end] = fills_a_line(characters[start..end], table, max_cells)
     }
   }
 
-  Word { characters, roles, is_in_amount, lone_points }
+  Word { characters, roles, is_in_amount, is_lone_point }
 }
 
 fn Word.bond_at(self, at: Size, table: braille.Table) -> Bond {
   if at == 0 { return :loose }
-  if @lone_points.has(at - 1) or @lone_points.has(at) { return :broken }
+  if @is_lone_point[at - 1] or @is_lone_point[at] { return :broken }
   if would_change_a_point(@characters, at, table) { return :fixed }
 
   (before, after) = (@roles[at - 1], @roles[at])
@@ -140,8 +138,8 @@ fn Word.bond_at(self, at: Size, table: braille.Table) -> Bond {
 // full stop at the start of a line, where it would get the number sign.
 fn would_change_a_point(characters: [Char], at: Size, table: braille.Table) -> Bool {
   braille.point_at(characters, at - 1) == :leading
-    or (table.has_number_sign()
-      and braille.point_at(characters, at) is some(:after_letter | :after_point))
+    or (braille.point_at(characters, at) is some(:after_letter | :after_point)
+      and table.has_number_sign())
 }
 
 // Returns true if the amount fits on a line, but wouldn't with a point after it.
